@@ -1,0 +1,63 @@
+// These tests run the real server on a simulated network, disk and clock.
+import json
+import server/scenarios {
+  Reply, TestClient, anonymous, as_user, count_writes_containing, kill, start,
+}
+
+with scenarios
+
+const admin_token = "the-administrators-token"
+
+fn with_server(scene: fn()) {
+  scenarios.run(main, settings: ["ADMIN_TOKEN={admin_token}"], scene)
+}
+
+fn with_token(name: Str, token: Str) -> TestClient {
+  as_user(name).with_header("authorization", "Bearer {token}")
+}
+
+fn admin() -> TestClient { with_token("admin", admin_token) }
+
+fn register_developer(client: TestClient, name: Str) -> Reply {
+  client.post("/developers", json.object().put("name", name).finish())
+}
+
+fn developer(name: Str) -> TestClient {
+  with_token(name, register_developer(admin(), name).text_at("token"))
+}
+
+fn is_conflict(reply: Reply, code: Str) -> Bool {
+  reply.status() == 409 and reply.text_at("error") == code
+}
+
+// ## Developers
+
+test "only the administrator registers developers" {
+  with_server(() => {
+    ann = developer("ann")
+    expect register_developer(ann, "bo").status() == 403
+    expect register_developer(anonymous(), "bo").status() == 401
+    expect register_developer(with_token("eve", "a-token-that-nobody-issued"), "bo").status() == 401
+  })
+}
+
+test "a developer's name is well formed, and stays taken after a crash" {
+  with_server(() => {
+    for name in ["", "ADMIN_TOKEN", "key:ann", "a/b", "..", "a".repeat(129)] {
+      expect register_developer(admin(), name).status() == 400
+    }
+
+    expect register_developer(admin(), "ann@example.com").status() == 201
+    kill()
+    start([])
+    expect is_conflict(register_developer(admin(), "ann@example.com"), "name_taken")
+  })
+}
+
+test "a token is never written to the disk" {
+  with_server(() => {
+    reply = register_developer(admin().with_header("idempotency-key", "k"), "annabel")
+    expect count_writes_containing("annabel") > 0
+    expect count_writes_containing(reply.text_at("token")) == 0
+  })
+}

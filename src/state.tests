@@ -1,0 +1,29 @@
+// These tests break each rule in `State.rules` on purpose. The routes never do, so nothing else
+// would notice if a rule were weakened or removed.
+
+fn sample_state() -> State {
+  var sample = State {}
+  for name in ["ann", "bo"] {
+    sample.developers.insert(name, Developer { token_hash: name })
+  }
+
+  sample
+}
+
+// Returns the name of the rule that `user` would break by this edit of the sample, if any.
+fn broken_rule(user: Str, make_edit: fn(edit State)) -> Text? {
+  before = sample_state()
+  role = if user == "admin" { admin_role } else { developer_role }
+  var after = copy before, tx = saved_state.fake_tx(user, Moment.epoch(), role)
+  make_edit(edit after)
+  saved_state.run_rules(before, after, edit tx)
+  tx.broken_rule.map(rule => "{rule.text()}")
+}
+
+test "only the administrator registers developers" {
+  developer = Developer { token_hash: "new" }
+  name = each("bo", "cy")
+  expect broken_rule("admin", state => state.developers.put(name, developer)) is none
+  expect broken_rule("ann", state => state.developers.put(name, developer))
+    == "only the administrator registers developers"
+}
