@@ -61,3 +61,31 @@ test "a token is never written to the disk" {
     expect count_writes_containing(reply.text_at("token")) == 0
   })
 }
+
+test "a token stops working once it's replaced or revoked" {
+  with_server(() => {
+    // A developer gets 403 from this route, and a stranger gets 401.
+    ann = developer("ann")
+    expect ann.get("/developers").status() == 403
+
+    new_ann = with_token("ann", admin().post("/developers/ann/token", "").text_at("token"))
+    expect ann.get("/developers").status() == 401
+    expect new_ann.get("/developers").status() == 403
+
+    expect admin().delete("/developers/ann/token").status() == 204
+    expect new_ann.get("/developers").status() == 401
+    expect admin().get("/developers").json_at("items") == `[{"name":"ann","has_token":false}]`
+    expect admin().post("/developers/bo/token", "").status() == 404
+  })
+}
+
+test "developers are listed in pages, by name" {
+  with_server(() => {
+    for name in ["cy", "ann", "bo"] { _ = developer(name) }
+    first = admin().get("/developers?limit=2")
+    expect first.int_at("items.size") == 2 and first.text_at("items.0.name") == "ann"
+
+    second = admin().get("/developers?limit=2&from={first.text_at("next")}")
+    expect second.body == `{"items":[{"name":"cy","has_token":true}],"next":null}`
+  })
+}
