@@ -89,3 +89,49 @@ test "developers are listed in pages, by name" {
     expect second.body == `{"items":[{"name":"cy","has_token":true}],"next":null}`
   })
 }
+
+// ## Tables
+
+fn register_table(client: TestClient, name: Str, owner: Str, budget_bytes: Int) -> Reply {
+  body = json.object().put("name", name).put("owner", owner).put("budget_bytes", budget_bytes)
+  client.post("/tables", body.finish())
+}
+
+// Registers Ann, Bo and the table "people", which Ann owns and which has a budget of 100 bytes.
+fn with_board(scene: fn(TestClient, TestClient)) {
+  with_server(() => {
+    (ann, bo) = (developer("ann"), developer("bo"))
+    expect register_table(admin(), "people", "ann", 100).status() == 201
+    scene(ann, bo)
+  })
+}
+
+test "a table is registered once, with a real owner and a budget that's in range" {
+  with_board((ann, bo) => {
+    expect register_table(ann, "orders", "ann", 100).status() == 403
+    expect is_conflict(register_table(admin(), "people", "bo", 5), "name_taken")
+    expect register_table(admin(), "orders", "cy", 100).text_at("field") == "owner"
+    for budget in [-1, 1_000_000_000_000_001] {
+      expect register_table(admin(), "orders", "ann", budget).text_at("field") == "budget_bytes"
+    }
+
+    people = `{"name":"people","owner":"ann","budget_bytes":100,"used_bytes":0}`
+    expect bo.get("/tables/people").body == people
+    expect bo.get("/tables").json_at("items") == "[{people}]"
+    expect bo.get("/tables/orders").status() == 404
+    expect anonymous().get("/tables").status() == 401
+  })
+}
+
+test "only the administrator changes an owner or a budget" {
+  with_board((ann, _) => {
+    expect ann.patch("/tables/people", `{"budget_bytes":500}`).status() == 403
+    expect admin().patch("/tables/people", `{"owner":"cy"}`).status() == 400
+    expect admin().patch("/tables/people", `{"used_bytes":1}`).status() == 400
+    expect admin().patch("/tables/orders", `{"owner":"bo"}`).status() == 404
+
+    expect admin().patch("/tables/people", `{"budget_bytes":500}`).text_at("owner") == "ann"
+    expect admin().patch("/tables/people", `{"owner":"bo"}`).int_at("budget_bytes") == 500
+    expect ann.get("/tables/people").text_at("owner") == "bo"
+  })
+}

@@ -30,8 +30,17 @@ pub DeveloperKeys is store.Indexes<Text, Developer> {
   }
 }
 
+// A petabyte. Any JSON reader holds a number of this size exactly.
+pub const max_bytes = 1_000_000_000_000_000
+pub type ByteCount = Int where 0 <= it <= max_bytes
+
+// One of the real database's tables.
+pub data Table { owner: Name, budget_bytes: ByteCount, used_bytes: ByteCount = 0 }
+  where used_bytes <= budget_bytes
+
 pub type State {
   pub developers: store.Table<Text, Developer, store.InMemory, DeveloperKeys> = store.Table(),
+  pub tables: store.Table<Text, Table> = store.Table(),  // by name
 }
 
 pub State is store.Tables
@@ -47,11 +56,19 @@ pub State is saved_state.Stored {
 
   fn rules(before: State, after: State, edit tx: Tx) {
     // A new table won't compile until it's listed here.
-    State { developers } = after
+    State { developers, tables } = after
     is_admin = tx.role >= admin_role
 
     only_admin = developers.all_changes(before.developers, (_, _, _) => is_admin)
     kept_only_admin = tx.keeps_rule("only the administrator registers developers", only_admin)
     proved require kept_only_admin
+
+    admin_sets_terms = tables.all_changes(before.tables, (_, was, now) => {
+      is_admin or (was?.owner == now?.owner and was?.budget_bytes == now?.budget_bytes)
+    })
+
+    kept_admin_sets_terms =
+      tx.keeps_rule("only the administrator sets owners and budgets", admin_sets_terms)
+    proved require kept_admin_sets_terms
   }
 }

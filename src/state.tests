@@ -7,6 +7,7 @@ fn sample_state() -> State {
     sample.developers.insert(name, Developer { token_hash: name })
   }
 
+  sample.tables.insert("people", Table { owner: "ann", budget_bytes: 100 })
   sample
 }
 
@@ -26,4 +27,20 @@ test "only the administrator registers developers" {
   expect broken_rule("admin", state => state.developers.put(name, developer)) is none
   expect broken_rule("ann", state => state.developers.put(name, developer))
     == "only the administrator registers developers"
+}
+
+fn State.edit_table(edit self, change: fn(edit Table)) { expect @tables.update("people", change) }
+
+test "only the administrator sets owners and budgets" {
+  user = each("admin", "ann")
+  rule: Text? = if user == "admin" {
+    none
+  } else {
+    "only the administrator sets owners and budgets"
+  }
+
+  orders = Table { owner: "ann", budget_bytes: 1 }
+  expect broken_rule(user, state => state.tables.insert("orders", orders)) == rule
+  expect broken_rule(user, state => state.edit_table(it => { it.owner = "bo" })) == rule
+  expect broken_rule(user, state => state.edit_table(it => { it.budget_bytes = 101 })) == rule
 }
