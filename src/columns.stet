@@ -1,0 +1,38 @@
+// An index's list of columns, and when one list makes another redundant.
+import unicode
+
+// Stray or invisible characters would make one column look like two.
+pub type ColumnName = Text
+  where 1 <= it.char_count() <= 128, "must have 1 to 128 characters",
+    is_tidy(it), "can't have control or invisible characters, or a space at either end"
+
+fn is_tidy(name: Str) -> Bool {
+  unicode.trim(name) == name
+    and not name.chars.any(char => char.is_unsafe_to_print() or unicode.is_default_ignorable(char))
+}
+
+pub type Columns = List<ColumnName>
+  where 1 <= it.size <= 32, "must have 1 to 32 columns",
+    not has_repeat(it), "can't have a column twice"
+
+fn has_repeat(names: [ColumnName]) -> Bool {
+  Set.of(names.map(name => name.lower_ascii())).size < names.size
+}
+
+// The spec's words: the columns, in order, match the start of the other index. As in SQL, a name
+// may be written in either case.
+pub spec fn match_start_of(columns: [ColumnName], other: [ColumnName]) -> Bool {
+  columns.size <= other.size
+    and every at in 0..columns.size { columns[at].equals_no_case_ascii(other[at]) }
+}
+
+pub fn begins_with(whole: [ColumnName], start: [ColumnName]) -> Bool {
+  claim result == match_start_of(start, whole)
+
+  if start.size > whole.size { return false }
+  for at, name in start {
+    if not name.equals_no_case_ascii(whole[at]) { return false }
+  }
+
+  true
+}
