@@ -10,12 +10,14 @@ import server/config
 import server/http
 import server/saved_state
 import ./developers
+import ./proposals
 import ./state { admin_role, database, developer_role }
 import ./tables
 
 fn add_routes(edit router: http.Router<Text>) {
   developers.add_routes(edit router)
   tables.add_routes(edit router)
+  proposals.add_routes(edit router)
   router.health("/healthz", () => true)
 }
 

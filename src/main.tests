@@ -1,5 +1,6 @@
 // These tests run the real server on a simulated network, disk and clock.
 import json
+import tasks
 import server/scenarios {
   Reply, TestClient, anonymous, as_user, count_writes_containing, kill, start,
 }
@@ -133,5 +134,80 @@ test "only the administrator changes an owner or a budget" {
     expect admin().patch("/tables/people", `{"budget_bytes":500}`).text_at("owner") == "ann"
     expect admin().patch("/tables/people", `{"owner":"bo"}`).int_at("budget_bytes") == 500
     expect ann.get("/tables/people").text_at("owner") == "bo"
+  })
+}
+
+// ## Proposing an index
+
+fn propose(
+  client: TestClient,
+  columns: List<Text>,
+  size_bytes: Int,
+  table: Str = "people",
+) -> Reply {
+  body = json.object().put("columns", columns).put("size_bytes", size_bytes)
+  client.post("/tables/{table}/indexes", body.finish())
+}
+
+// Makes a proposal that has to be accepted, and returns its id.
+fn proposed(client: TestClient, columns: List<Text>, size_bytes: Int) -> Text {
+  reply = propose(client, columns, size_bytes)
+  expect reply.status() == 201
+  reply.text_at("id")
+}
+
+fn is_covered_by(reply: Reply, id: Str) -> Bool {
+  is_conflict(reply, "covered") and reply.text_at("covered_by.id") == id
+}
+
+test "a proposal is saved as it was written, and anyone who is signed in can read it" {
+  with_board((ann, bo) => {
+    id = proposed(bo, ["lastName", "city"], 500)
+    shown = ann.get("/proposals/{id}")
+    expect shown.json_at("columns") == `["lastName","city"]` and shown.int_at("size_bytes") == 500
+    expect shown.text_at("status") == "pending" and shown.text_at("proposer") == "bo"
+    expect ann.get("/tables/people").int_at("used_bytes") == 0
+    expect anonymous().get("/proposals/{id}").status() == 401
+    expect ann.get("/proposals/other").status() == 404
+  })
+}
+
+test "a proposal needs a developer, a table, columns and a size" {
+  with_board((_, bo) => {
+    expect propose(admin(), ["city"], 1).status() == 403
+    expect propose(bo, ["city"], 1, table: "orders").status() == 404
+    expect propose(bo, [], 1).text_at("field") == "columns"
+    expect propose(bo, ["city", "CITY"], 1).text_at("field") == "columns"
+    expect propose(bo, ["city "], 1).text_at("field") == "columns[0]"
+    for size in [-1, 0, 1_000_000_000_000_001] {
+      expect propose(bo, ["city"], size).text_at("field") == "size_bytes"
+    }
+  })
+}
+
+test "surname and city covers surname on the same table, and the refusal names it" {
+  with_board((ann, bo) => {
+    _ = proposed(bo, ["age"], 10)
+    wide = proposed(bo, ["surname", "city"], 10)
+    refusal = propose(ann, ["Surname"], 10)
+    expect is_covered_by(refusal, wide)
+    expect refusal.text_at("message")
+      == "Index {wide}, on (surname, city), already covers these columns."
+    expect is_covered_by(propose(ann, ["surname", "city"], 10), wide)
+
+    expect propose(ann, ["city"], 10).status() == 201
+    expect propose(ann, ["city", "surname"], 10).status() == 201
+    expect propose(ann, ["surname", "city", "age"], 10).status() == 201
+    expect register_table(admin(), "people2", "ann", 100).status() == 201
+    expect propose(ann, ["surname"], 10, table: "people2").status() == 201
+  })
+}
+
+test "of two equal proposals that arrive together, one covers the other" {
+  with_board((ann, bo) => {
+    clients = [ann, bo]
+    replies = simulate(only: [], () => tasks.map_index(2, i => propose(clients[i], ["city"], 10)))
+    winner = replies.first_where(reply => reply.status() == 201) else panic("both were refused")
+    expect replies.any(reply => is_covered_by(reply, winner.text_at("id")))
   })
 }

@@ -2,6 +2,8 @@
 import error
 import server/saved_state { Tx }
 import server/store
+import ./columns { begins_with, Columns }
+import ./lifecycle { Kind, Stage, Status }
 
 pub const developer_role = 0
 pub const admin_role = 1
@@ -33,14 +35,40 @@ pub DeveloperKeys is store.Indexes<Text, Developer> {
 // A petabyte. Any JSON reader holds a number of this size exactly.
 pub const max_bytes = 1_000_000_000_000_000
 pub type ByteCount = Int where 0 <= it <= max_bytes
+pub type IndexSize = Int where 1 <= it <= max_bytes
 
 // One of the real database's tables.
 pub data Table { owner: Name, budget_bytes: ByteCount, used_bytes: ByteCount = 0 }
   where used_bytes <= budget_bytes
 
+// An index that the real database has, or may come to have. Its id is that of the proposal that
+// asked for it. Its row is removed when it's turned down or dropped.
+pub data Index { table: Text, columns: Columns, size_bytes: IndexSize, stage: Stage }
+
+pub data IndexKeys { table: store.Index<Text> }
+
+pub IndexKeys is store.Indexes<Text, Index> {
+  fn add_keys(edit self, _id: Text, index: Index) { @table.add(index.table) }
+}
+
+// What a proposal asks for. It describes the index, so that it still makes sense once that's gone.
+pub data Ask {
+  kind: Kind,
+  table: Text,
+  index_id: Text,
+  columns: Columns,
+  size_bytes: IndexSize,
+  proposer: Text,
+  at: Moment,
+}
+
+pub data Proposal { ask: Ask, status: Status = :pending }
+
 pub type State {
   pub developers: store.Table<Text, Developer, store.InMemory, DeveloperKeys> = store.Table(),
   pub tables: store.Table<Text, Table> = store.Table(),  // by name
+  pub indexes: store.Table<Text, Index, store.InMemory, IndexKeys> = store.Table(),
+  pub proposals: store.Table<Text, Proposal> = store.Table(),
 }
 
 pub State is store.Tables
@@ -56,7 +84,7 @@ pub State is saved_state.Stored {
 
   fn rules(before: State, after: State, edit tx: Tx) {
     // A new table won't compile until it's listed here.
-    State { developers, tables } = after
+    State { developers, tables, indexes, proposals } = after
     is_admin = tx.role >= admin_role
 
     only_admin = developers.all_changes(before.developers, (_, _, _) => is_admin)
@@ -70,5 +98,23 @@ pub State is saved_state.Stored {
     kept_admin_sets_terms =
       tx.keeps_rule("only the administrator sets owners and budgets", admin_sets_terms)
     proved require kept_admin_sets_terms
+
+    not_covered = indexes.all_changes(before.indexes, (_, was, now) => {
+      was is not none or not (now is some(index) and before.has_cover_for(index))
+    })
+
+    tx.guard_rule("a new index isn't covered by another", not_covered)
+
+    own_proposals = proposals.all_changes(before.proposals, (_, was, now) => {
+      was is not none or (now?.ask.proposer == tx.user_id and not is_admin)
+    })
+
+    tx.guard_rule("a proposal is made by the developer that it names", own_proposals)
   }
+}
+
+fn State.has_cover_for(self, index: Index) -> Bool {
+  @indexes.all_with_key(it => it.table, index.table).values().any(other => {
+    other.stage is not :drop_approved and begins_with(other.columns, index.columns)
+  })
 }

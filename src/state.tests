@@ -1,6 +1,7 @@
 // These tests break each rule in `State.rules` on purpose. The routes never do, so nothing else
 // would notice if a rule were weakened or removed.
 
+// Ann owns the table, and Bo has proposed an index on it.
 fn sample_state() -> State {
   var sample = State {}
   for name in ["ann", "bo"] {
@@ -8,7 +9,27 @@ fn sample_state() -> State {
   }
 
   sample.tables.insert("people", Table { owner: "ann", budget_bytes: 100 })
+  sample.indexes.insert("wide", index_on(["surname", "city"]))
+  sample.proposals.insert("wide", proposal_for("wide", "bo"))
   sample
+}
+
+fn index_on(columns: Columns) -> Index {
+  Index { table: "people", columns, size_bytes: 60, stage: :proposed }
+}
+
+fn proposal_for(index_id: Str, proposer: Str) -> Proposal {
+  ask = Ask {
+    kind: :create,
+    table: "people",
+    index_id,
+    columns: ["surname", "city"],
+    size_bytes: 60,
+    proposer,
+    at: Moment.epoch(),
+  }
+
+  Proposal { ask }
 }
 
 // Returns the name of the rule that `user` would break by this edit of the sample, if any.
@@ -43,4 +64,16 @@ test "only the administrator sets owners and budgets" {
   expect broken_rule(user, state => state.tables.insert("orders", orders)) == rule
   expect broken_rule(user, state => state.edit_table(it => { it.owner = "bo" })) == rule
   expect broken_rule(user, state => state.edit_table(it => { it.budget_bytes = 101 })) == rule
+}
+
+test "a new index isn't covered by another" {
+  expect broken_rule("bo", state => state.indexes.insert("new", index_on(["city"]))) is none
+  expect broken_rule("bo", state => state.indexes.insert("new", index_on(["surname"])))
+    == "a new index isn't covered by another"
+}
+
+test "a proposal is made by the developer that it names" {
+  (user, proposer) = each(("bo", "ann"), ("admin", "admin"))
+  expect broken_rule(user, state => state.proposals.insert("new", proposal_for("wide", proposer)))
+    == "a proposal is made by the developer that it names"
 }

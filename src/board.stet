@@ -1,0 +1,67 @@
+// What developers and owners do, as changes to a State. Nothing here knows about HTTP.
+import server/saved_state { Tx }
+import ./columns { begins_with, Columns, match_start_of }
+import ./state { Ask, developer_role, Index, IndexSize, Proposal, State }
+
+pub type Refusal =
+  | not_a_developer
+  | no_such_table
+  | covered(Text)  // This has the id of the index that's responsible.
+
+// ## Cover
+
+// The spec's rule, worded apart from the code that applies it.
+spec fn covers(index: Index, table: Str, wanted: Columns) -> Bool {
+  index.table == table
+    and index.stage is not :drop_approved
+    and match_start_of(wanted, index.columns)
+}
+
+spec fn is_covered_by(state: State, id: Str, table: Str, wanted: Columns) -> Bool {
+  state.indexes.row(id) is some(index) and covers(index, table, wanted)
+}
+
+// Returns the id of the oldest index on the table that covers these columns.
+pub fn find_cover(state: State, table: Str, wanted: Columns) -> Text? {
+  claim if result is some(id) { is_covered_by(state, id, table, wanted) }
+  claim if result is none {
+    every id: Text { not is_covered_by(state, id, table, wanted) }
+  }
+
+  for row in state.indexes.all_with_key(it => it.table, table) {
+    index = row.value()
+    if index.stage.gives_cover and begins_with(index.columns, wanted) { return row.key() }
+  }
+
+  none
+}
+
+// ## Proposing
+
+// Returns the proposal's id, which is also the new index's.
+pub fn propose_index(
+  edit state: State,
+  edit tx: Tx,
+  table: Str,
+  columns: Columns,
+  size_bytes: IndexSize,
+) -> Text {
+  if tx.role != developer_role { fail Refusal.not_a_developer }
+  if not state.tables.has(table) { fail Refusal.no_such_table }
+  if find_cover(state, table, columns) is some(other) { fail Refusal.covered(other) }
+
+  id = tx.new_id()
+  ask = Ask {
+    kind: :create,
+    table,
+    index_id: id,
+    columns,
+    size_bytes,
+    proposer: tx.user_id,
+    at: tx.now,
+  }
+
+  state.proposals.insert(id, Proposal { ask })
+  state.indexes.insert(id, Index { table, columns, size_bytes, stage: :proposed })
+  id
+}

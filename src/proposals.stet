@@ -1,0 +1,107 @@
+// The routes for proposals, and for the indexes that they're about.
+import error
+import json { Json }
+import server/http { Request, Response, SignedIn }
+import server/saved_state { Tx }
+import server/verbs { Verbs }
+import ./board { Refusal }
+import ./columns { Columns }
+import ./lifecycle { Kind, Stage, Status }
+import ./state { database, IndexSize, Name, Proposal, State }
+
+pub fn add_routes(edit router: http.Router<Text>) {
+  router.write("POST /tables/:name/indexes", propose_index)
+  router.read("GET /proposals/:id", show)
+}
+
+// ## Replies
+
+data IndexView is Json { id: Text, table: Text, columns: Columns, size_bytes: Int, stage: Stage }
+
+fn index_view(state: State, id: Str) -> IndexView {
+  index = state.indexes.get(id) else panic("the id came from this state")
+  IndexView {
+    id,
+    table: index.table,
+    columns: index.columns,
+    size_bytes: index.size_bytes,
+    stage: index.stage,
+  }
+}
+
+data ProposalView is Json {
+  id: Text,
+  kind: Kind,
+  table: Text,
+  index_id: Text,
+  columns: Columns,
+  size_bytes: Int,
+  proposer: Text,
+  proposed_at: Moment,
+  status: Status,
+}
+
+fn proposal_view(state: State, id: Str) -> ProposalView {
+  Proposal { ask, status } =
+    state.proposals.get(id) else fail error.not_found("There is no such proposal.")
+  ProposalView {
+    id,
+    kind: ask.kind,
+    table: ask.table,
+    index_id: ask.index_id,
+    columns: ask.columns,
+    size_bytes: ask.size_bytes,
+    proposer: ask.proposer,
+    proposed_at: ask.at,
+    status,
+  }
+}
+
+// This has the shape of every other error, and also the index that's responsible.
+data CoveredReply is Json { error: Text, message: Text, covered_by: IndexView }
+
+fn covered_reply(take covered_by: IndexView) -> Response {
+  message =
+    "Index {covered_by.id}, on ({covered_by.columns.join(", ")}), already covers these columns."
+  http.json(409, json.encode(CoveredReply { error: "covered", message, covered_by }))
+}
+
+fn refuse(state: State, refusal: Refusal) -> Response {
+  fail match refusal {
+    :covered(id) => return covered_reply(index_view(state, id))
+    :not_a_developer =>
+      error.forbidden("Only a developer can make a proposal.", code: "not_a_developer")
+    :no_such_table => error.not_found("There is no such table.")
+  }
+}
+
+// ## Writes
+
+// Makes a change, which returns a proposal's id, and replies with that proposal. Whatever `change`
+// checks still holds when it's saved, since changes take effect one at a time.
+fn save(
+  caller: SignedIn<Text>,
+  request: Request,
+  status: http.Success,
+  change: fn(edit State, edit Tx) -> Text fails Refusal,
+) -> Response {
+  database.write(request, caller, (state, tx) => {
+    id = change(edit state, edit tx) catch refusal { return refuse(state, refusal) }
+    http.json_of(status, proposal_view(state, id))
+  })
+}
+
+data NewIndex is Json { columns: Columns, size_bytes: IndexSize }
+
+fn propose_index(caller: SignedIn<Text>, request: Request, name: Name, new: NewIndex) -> Response {
+  save(
+    caller,
+    request,
+    201,
+    (state, tx) => board.propose_index(edit state, edit tx, name, new.columns, new.size_bytes),
+  )
+}
+
+// ## Reads
+
+fn show(_: SignedIn<Text>, id: Str) -> ProposalView { proposal_view(database.state(), id) }
