@@ -1,12 +1,17 @@
 // What developers and owners do, as changes to a State. Nothing here knows about HTTP.
 import server/saved_state { Tx }
 import ./columns { begins_with, Columns, match_start_of }
-import ./state { Ask, developer_role, Index, IndexSize, Proposal, State }
+import ./lifecycle { Action, Stage, stage_for, Status }
+import ./state { Ask, Decision, developer_role, Index, IndexSize, Proposal, State }
 
 pub type Refusal =
   | not_a_developer
   | no_such_table
   | covered(Text)  // This has the id of the index that's responsible.
+  | no_such_proposal
+  | not_the_owner
+  | wrong_status(Status)
+  | over_budget(needed_bytes: Int, free_bytes: Int)
 
 // ## Cover
 
@@ -64,4 +69,38 @@ pub fn propose_index(
   state.proposals.insert(id, Proposal { ask })
   state.indexes.insert(id, Index { table, columns, size_bytes, stage: :proposed })
   id
+}
+
+// ## Deciding
+
+pub fn decide(edit state: State, tx: Tx, id: Str, action: Action) {
+  var proposal = state.proposals.get(id) else fail Refusal.no_such_proposal
+  table = state.tables.get(proposal.ask.table) else panic("a table is never removed")
+  if table.owner != tx.user_id { fail Refusal.not_the_owner }
+  if proposal.status != action.needs { fail Refusal.wrong_status(proposal.status) }
+
+  move_index(edit state, proposal.ask.index_id, stage_for(proposal.ask.kind, action.leaves))
+  proposal.status = action.leaves
+  proposal.decisions.push(Decision { status: action.leaves, by: tx.user_id, at: tx.now })
+  state.proposals.put(id, proposal)
+}
+
+// Puts an index in a new stage, or removes it, and charges its table for the difference in space.
+fn move_index(edit state: State, id: Str, stage: Stage?) {
+  index = state.indexes.get(id) else panic("an open proposal's index exists")
+  var table = state.tables.get(index.table) else panic("a table is never removed")
+  needed_bytes = space_in(stage, index) - space_in(index.stage, index)
+  free_bytes = table.budget_bytes - table.used_bytes
+  if needed_bytes > free_bytes { fail Refusal.over_budget(needed_bytes, free_bytes) }
+
+  table.used_bytes += needed_bytes
+  state.tables.put(index.table, table)
+  match stage {
+    some(next) => state.indexes.put(id, Index { ..index, stage: next })
+    none => state.indexes.remove(id)
+  }
+}
+
+fn space_in(stage: Stage?, index: Index) -> Int {
+  if stage?.takes_space == true { index.size_bytes } else { 0 }
 }

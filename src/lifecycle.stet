@@ -3,6 +3,13 @@
 pub type Kind = create | drop
 pub type Status = pending | approved | rejected | done
 
+// What an owner can do to a proposal, with the status that it needs and the one that it leaves.
+pub table Action | needs: Status | leaves: Status {
+  approve        | :pending      | :approved
+  reject         | :pending      | :rejected
+  finish         | :approved     | :done
+}
+
 // An index takes its space from its approval until its drop is done, since until then the real
 // database may hold it. It stops covering others earlier, as soon as its drop is approved.
 pub table Stage | takes_space: Bool | gives_cover: Bool {
@@ -11,4 +18,16 @@ pub table Stage | takes_space: Bool | gives_cover: Bool {
   built         | true              | true
   drop_proposed | true              | true
   drop_approved | true              | false
+}
+
+// The stage that a proposal puts its index in. With none, there is no longer an index.
+pub table stage_for(kind: Kind, status: Status) -> Stage? {
+  :create | :pending  => :proposed
+  :create | :approved => :approved
+  :create | :rejected => none
+  :create | :done     => :built
+  :drop   | :pending  => :drop_proposed
+  :drop   | :approved => :drop_approved
+  :drop   | :rejected => :built
+  :drop   | :done     => none
 }

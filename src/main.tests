@@ -211,3 +211,98 @@ test "of two equal proposals that arrive together, one covers the other" {
     expect replies.any(reply => is_covered_by(reply, winner.text_at("id")))
   })
 }
+
+// ## Deciding
+
+fn act(client: TestClient, id: Str, action: Str) -> Reply {
+  client.post("/proposals/{id}/{action}", "")
+}
+
+fn succeeds_in(client: TestClient, id: Str, actions: [Str]) {
+  for action in actions { expect act(client, id, action).status() == 200 }
+}
+
+fn used_bytes() -> Int { admin().get("/tables/people").int_at("used_bytes") }
+
+test "the owner approves a proposal once, and later marks it done" {
+  with_board((ann, bo) => {
+    id = proposed(bo, ["surname", "city"], 60)
+    expect is_conflict(act(ann, id, "done"), "wrong_status")
+    expect act(ann, id, "approve").text_at("status") == "approved"
+    expect used_bytes() == 60 and is_covered_by(propose(bo, ["surname"], 1), id)
+    for action in ["approve", "reject"] { expect is_conflict(act(ann, id, action), "wrong_status") }
+
+    done = act(ann, id, "done")
+    expect done.text_at("status") == "done" and done.int_at("decisions.size") == 2
+    expect done.text_at("decisions.0.status") == "approved"
+      and done.text_at("decisions.0.by") == "ann"
+    expect used_bytes() == 60 and is_covered_by(propose(bo, ["surname"], 1), id)
+    expect act(ann, id, "done").text_at("message") == "The proposal is done."
+    expect act(ann, "other", "approve").status() == 404
+  })
+}
+
+test "only the table's present owner decides" {
+  with_board((ann, bo) => {
+    id = proposed(bo, ["city"], 60)
+    for action in ["approve", "reject", "done"] {
+      expect act(bo, id, action).status() == 403 and act(admin(), id, action).status() == 403
+    }
+
+    expect admin().patch("/tables/people", `{"owner":"bo"}`).status() == 200
+    expect act(ann, id, "approve").status() == 403
+    succeeds_in(bo, id, ["approve"])
+  })
+}
+
+test "a rejected proposal stops covering, and stays rejected" {
+  with_board((ann, bo) => {
+    wide = proposed(bo, ["surname", "city"], 60)
+    expect act(ann, wide, "reject").text_at("status") == "rejected"
+    expect is_conflict(act(ann, wide, "approve"), "wrong_status")
+    expect propose(bo, ["surname"], 10).status() == 201 and used_bytes() == 0
+  })
+}
+
+test "approvals can fill a budget exactly, and no more" {
+  with_board((ann, bo) => {
+    succeeds_in(ann, proposed(bo, ["a"], 60), ["approve"])
+    large = proposed(bo, ["b"], 41)
+    refusal = act(ann, large, "approve")
+    expect is_conflict(refusal, "over_budget")
+    expect refusal.text_at("message") == "The index needs 41 bytes, and the table has 40 free."
+    succeeds_in(ann, proposed(bo, ["c"], 40), ["approve"])
+
+    // A budget can't go below what's in use. Raising it lets the refused proposal through.
+    expect is_conflict(admin().patch("/tables/people", `{"budget_bytes":99}`), "budget_below_use")
+    expect admin().patch("/tables/people", `{"budget_bytes":100}`).status() == 200
+    expect admin().patch("/tables/people", `{"budget_bytes":141}`).status() == 200
+    succeeds_in(ann, large, ["approve"])
+    expect used_bytes() == 141
+  })
+}
+
+test "of three approvals that arrive together, only those that fit succeed" {
+  with_board((ann, bo) => {
+    ids = ["a", "b", "c"].map(column => proposed(bo, [column], 40))
+    replies = simulate(only: [], () => tasks.map_index(3, i => act(ann, ids[i], "approve")))
+    expect replies.count(reply => reply.status() == 200) == 2
+    expect replies.count(reply => is_conflict(reply, "over_budget")) == 1
+    expect used_bytes() == 80
+  })
+}
+
+test "an approval and a cut in the budget that arrive together can't both succeed" {
+  with_board((ann, bo) => {
+    id = proposed(bo, ["a"], 60)
+    (approval, cut) = simulate(
+      only: [],
+      () => tasks.all(
+        () => act(ann, id, "approve"),
+        () => admin().patch("/tables/people", `{"budget_bytes":50}`),
+      ),
+    )
+
+    expect (approval.status(), cut.status(), used_bytes()) is (200, 409, 60) | (409, 200, 0)
+  })
+}

@@ -6,12 +6,15 @@ import server/saved_state { Tx }
 import server/verbs { Verbs }
 import ./board { Refusal }
 import ./columns { Columns }
-import ./lifecycle { Kind, Stage, Status }
+import ./lifecycle { Action, Kind, Stage, Status }
 import ./state { database, IndexSize, Name, Proposal, State }
 
 pub fn add_routes(edit router: http.Router<Text>) {
   router.write("POST /tables/:name/indexes", propose_index)
   router.read("GET /proposals/:id", show)
+  router.write("POST /proposals/:id/approve", approve)
+  router.write("POST /proposals/:id/reject", reject)
+  router.write("POST /proposals/:id/done", finish)
 }
 
 // ## Replies
@@ -29,6 +32,8 @@ fn index_view(state: State, id: Str) -> IndexView {
   }
 }
 
+data DecisionView is Json { status: Status, by: Text, at: Moment }
+
 data ProposalView is Json {
   id: Text,
   kind: Kind,
@@ -39,10 +44,11 @@ data ProposalView is Json {
   proposer: Text,
   proposed_at: Moment,
   status: Status,
+  decisions: List<DecisionView>,
 }
 
 fn proposal_view(state: State, id: Str) -> ProposalView {
-  Proposal { ask, status } =
+  Proposal { ask, status, decisions } =
     state.proposals.get(id) else fail error.not_found("There is no such proposal.")
   ProposalView {
     id,
@@ -54,6 +60,7 @@ fn proposal_view(state: State, id: Str) -> ProposalView {
     proposer: ask.proposer,
     proposed_at: ask.at,
     status,
+    decisions: decisions.map(it => DecisionView { status: it.status, by: it.by, at: it.at }),
   }
 }
 
@@ -72,6 +79,13 @@ fn refuse(state: State, refusal: Refusal) -> Response {
     :not_a_developer =>
       error.forbidden("Only a developer can make a proposal.", code: "not_a_developer")
     :no_such_table => error.not_found("There is no such table.")
+    :no_such_proposal => error.not_found("There is no such proposal.")
+    :not_the_owner => error.forbidden("Only the table's owner can do that.", code: "not_the_owner")
+    :wrong_status(status) => error.conflict("The proposal is {status}.", code: "wrong_status")
+    :over_budget(needed_bytes, free_bytes) => error.conflict(
+      "The index needs {needed_bytes} bytes, and the table has {free_bytes} free.",
+      code: "over_budget",
+    )
   }
 }
 
@@ -100,6 +114,25 @@ fn propose_index(caller: SignedIn<Text>, request: Request, name: Name, new: NewI
     201,
     (state, tx) => board.propose_index(edit state, edit tx, name, new.columns, new.size_bytes),
   )
+}
+
+fn approve(caller: SignedIn<Text>, request: Request, id: Str) -> Response {
+  decide(caller, request, id, :approve)
+}
+
+fn reject(caller: SignedIn<Text>, request: Request, id: Str) -> Response {
+  decide(caller, request, id, :reject)
+}
+
+fn finish(caller: SignedIn<Text>, request: Request, id: Str) -> Response {
+  decide(caller, request, id, :finish)
+}
+
+fn decide(caller: SignedIn<Text>, request: Request, id: Str, action: Action) -> Response {
+  save(caller, request, 200, (state, tx) => {
+    board.decide(edit state, tx, id, action)
+    id
+  })
 }
 
 // ## Reads

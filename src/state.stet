@@ -3,7 +3,7 @@ import error
 import server/saved_state { Tx }
 import server/store
 import ./columns { begins_with, Columns }
-import ./lifecycle { Kind, Stage, Status }
+import ./lifecycle { Kind, Stage, stage_for, Status }
 
 pub const developer_role = 0
 pub const admin_role = 1
@@ -62,7 +62,10 @@ pub data Ask {
   at: Moment,
 }
 
-pub data Proposal { ask: Ask, status: Status = :pending }
+// Who gave a proposal a status, and when.
+pub data Decision { status: Status, by: Text, at: Moment }
+
+pub data Proposal { ask: Ask, status: Status = :pending, decisions: List<Decision> = [] }
 
 pub type State {
   pub developers: store.Table<Text, Developer, store.InMemory, DeveloperKeys> = store.Table(),
@@ -110,8 +113,56 @@ pub State is saved_state.Stored {
     })
 
     tx.guard_rule("a proposal is made by the developer that it names", own_proposals)
+
+    // No table can be over its budget, by its type. This rule keeps the amount honest.
+    space_adds_up = indexes.totals_match(
+      before.indexes,
+      key: index => index.table,
+      amount: index => if index.stage is :proposed { 0 } else { index.size_bytes },
+      totals: tables,
+      totals_before: before.tables,
+      total: table => table.used_bytes,
+    )
+
+    tx.guard_rule("a table uses the space of its approved and built indexes", space_adds_up)
+
+    owner_decides = proposals.all_old_rows(
+      before.proposals,
+      proposal => before.is_owner(tx.user_id, proposal.ask.table),
+    )
+      and indexes.all_changes(before.indexes, (_, was, now) => match (was, now) {
+        (none, some(index)) => index.stage is :proposed
+        (some(index), _) => before.is_owner(tx.user_id, index.table)
+        (none, none) => true
+      })
+
+    tx.guard_rule("only a table's owner decides its proposals", owner_decides)
+
+    in_order = proposals.all_changes(
+      before.proposals,
+      (_, was, now) => match (was?.status, now?.status) {
+        (none, some(:pending)) => true
+        (some(:pending), some(:approved | :rejected)) | (some(:approved), some(:done)) =>
+          was?.ask == now?.ask
+        _ => false
+      },
+    )
+
+    tx.guard_rule(
+      "a proposal moves forward a step at a time, and asks for the same thing",
+      in_order,
+    )
+
+    index_follows = proposals.all_changes(before.proposals, (_, _, now) => {
+      proposal = now else return true
+      indexes.get(proposal.ask.index_id)?.stage == stage_for(proposal.ask.kind, proposal.status)
+    })
+
+    tx.guard_rule("an index follows its proposal", index_follows)
   }
 }
+
+fn State.is_owner(self, user: Str, table: Str) -> Bool { @tables.get(table)?.owner == user }
 
 fn State.has_cover_for(self, index: Index) -> Bool {
   @indexes.all_with_key(it => it.table, index.table).values().any(other => {

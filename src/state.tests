@@ -77,3 +77,46 @@ test "a proposal is made by the developer that it names" {
   expect broken_rule(user, state => state.proposals.insert("new", proposal_for("wide", proposer)))
     == "a proposal is made by the developer that it names"
 }
+
+fn State.set_status(edit self, status: Status) {
+  expect @proposals.update("wide", proposal => { proposal.status = status })
+}
+
+fn State.set_stage(edit self, stage: Stage) {
+  expect @indexes.update("wide", index => { index.stage = stage })
+}
+
+fn State.force_approval(edit self, used_bytes: ByteCount) {
+  @set_status(:approved)
+  @set_stage(:approved)
+  @edit_table(it => { it.used_bytes = used_bytes })
+}
+
+test "a table uses the space of its approved and built indexes" {
+  expect broken_rule("ann", state => state.force_approval(60)) is none
+  expect broken_rule("ann", state => state.force_approval(each(0, 59, 61)))
+    == "a table uses the space of its approved and built indexes"
+}
+
+test "only a table's owner decides its proposals" {
+  rule = "only a table's owner decides its proposals"
+  user = each("bo", "admin")
+  expect broken_rule(user, state => state.force_approval(60)) == rule
+  expect broken_rule(user, state => state.set_status(:rejected)) == rule
+  expect broken_rule(user, state => state.indexes.remove("wide")) == rule
+}
+
+test "a proposal moves forward a step at a time, and asks for the same thing" {
+  rule = "a proposal moves forward a step at a time, and asks for the same thing"
+  expect broken_rule("ann", state => state.set_status(:done)) == rule
+  expect broken_rule("ann", state => state.proposals.remove("wide")) == rule
+  expect broken_rule("ann", state => {
+    state.force_approval(60)
+    expect state.proposals.update("wide", proposal => { proposal.ask.size_bytes = 1 })
+  }) == rule
+}
+
+test "an index follows its proposal" {
+  expect broken_rule("ann", state => state.set_status(each(Status.approved, :rejected)))
+    == "an index follows its proposal"
+}
