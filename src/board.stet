@@ -8,6 +8,8 @@ pub type Refusal =
   | not_a_developer
   | no_such_table
   | covered(Text)  // This has the id of the index that's responsible.
+  | no_such_index
+  | not_droppable(Stage)
   | no_such_proposal
   | not_the_owner
   | wrong_status(Status)
@@ -68,6 +70,21 @@ pub fn propose_index(
 
   state.proposals.insert(id, Proposal { ask })
   state.indexes.insert(id, Index { table, columns, size_bytes, stage: :proposed })
+  id
+}
+
+// Returns the proposal's id. Only a built index can be dropped, so an index never has two open
+// proposals.
+pub fn propose_drop(edit state: State, edit tx: Tx, index_id: Str) -> Text {
+  if tx.role != developer_role { fail Refusal.not_a_developer }
+  Index { table, columns, size_bytes, stage } =
+    state.indexes.get(index_id) else fail Refusal.no_such_index
+  if stage is not :built { fail Refusal.not_droppable(stage) }
+
+  id = tx.new_id()
+  ask = Ask { kind: :drop, table, index_id, columns, size_bytes, proposer: tx.user_id, at: tx.now }
+  state.proposals.insert(id, Proposal { ask })
+  state.indexes.put(index_id, Index { table, columns, size_bytes, stage: :drop_proposed })
   id
 }
 

@@ -7,10 +7,14 @@ import server/verbs { Verbs }
 import ./board { Refusal }
 import ./columns { Columns }
 import ./lifecycle { Action, Kind, Stage, Status }
+import ./paging { Listing, PageWanted }
 import ./state { database, IndexSize, Name, Proposal, State }
+import ./tables
 
 pub fn add_routes(edit router: http.Router<Text>) {
   router.write("POST /tables/:name/indexes", propose_index)
+  router.read("GET /tables/:name/indexes", list_indexes)
+  router.write("POST /indexes/:id/drop", propose_drop)
   router.read("GET /proposals/:id", show)
   router.write("POST /proposals/:id/approve", approve)
   router.write("POST /proposals/:id/reject", reject)
@@ -79,6 +83,11 @@ fn refuse(state: State, refusal: Refusal) -> Response {
     :not_a_developer =>
       error.forbidden("Only a developer can make a proposal.", code: "not_a_developer")
     :no_such_table => error.not_found("There is no such table.")
+    :no_such_index => error.not_found("There is no such index.")
+    :not_droppable(stage) => error.conflict(
+      "Only an index at the stage built can be dropped, and this one is at {stage}.",
+      code: "not_droppable",
+    )
     :no_such_proposal => error.not_found("There is no such proposal.")
     :not_the_owner => error.forbidden("Only the table's owner can do that.", code: "not_the_owner")
     :wrong_status(status) => error.conflict("The proposal is {status}.", code: "wrong_status")
@@ -116,6 +125,10 @@ fn propose_index(caller: SignedIn<Text>, request: Request, name: Name, new: NewI
   )
 }
 
+fn propose_drop(caller: SignedIn<Text>, request: Request, id: Str) -> Response {
+  save(caller, request, 201, (state, tx) => board.propose_drop(edit state, edit tx, id))
+}
+
 fn approve(caller: SignedIn<Text>, request: Request, id: Str) -> Response {
   decide(caller, request, id, :approve)
 }
@@ -136,5 +149,18 @@ fn decide(caller: SignedIn<Text>, request: Request, id: Str, action: Action) -> 
 }
 
 // ## Reads
+
+fn list_indexes(
+  _: SignedIn<Text>,
+  request: Request,
+  name: Name,
+  wanted: PageWanted,
+) -> Listing<IndexView> {
+  database.read(request, state => {
+    _ = tables.find(state, name)
+    rows = state.indexes.all_with_key(it => it.table, name)
+    paging.listing(rows.page(wanted.from, wanted.limit, (id, _) => index_view(state, id)))
+  })
+}
 
 fn show(_: SignedIn<Text>, id: Str) -> ProposalView { proposal_view(database.state(), id) }

@@ -133,6 +133,7 @@ pub State is saved_state.Stored {
       and indexes.all_changes(before.indexes, (_, was, now) => match (was, now) {
         (none, some(index)) => index.stage is :proposed
         (some(index), _) => before.is_owner(tx.user_id, index.table)
+          or (index.stage is :built and now == Index { ..index, stage: :drop_proposed })
         (none, none) => true
       })
 
