@@ -1,12 +1,13 @@
 // How a proposal moves along, and what that does to its index.
 
 pub type Kind = create | drop
-pub type Status = pending | approved | rejected | done
+pub type Status = pending | approved | rejected | canceled | done
 
 // What an owner can do to a proposal, with the status that it needs and the one that it leaves.
 pub table Action | needs: Status | leaves: Status {
   approve        | :pending      | :approved
   reject         | :pending      | :rejected
+  cancel         | :approved     | :canceled
   finish         | :approved     | :done
 }
 
@@ -22,12 +23,12 @@ pub table Stage | takes_space: Bool | gives_cover: Bool {
 
 // The stage that a proposal puts its index in. With none, there is no longer an index.
 pub table stage_for(kind: Kind, status: Status) -> Stage? {
-  :create | :pending  => :proposed
-  :create | :approved => :approved
-  :create | :rejected => none
-  :create | :done     => :built
-  :drop   | :pending  => :drop_proposed
-  :drop   | :approved => :drop_approved
-  :drop   | :rejected => :built
-  :drop   | :done     => none
+  :create | :pending               => :proposed
+  :create | :approved              => :approved
+  :create | :rejected or :canceled => none
+  :create | :done                  => :built
+  :drop   | :pending               => :drop_proposed
+  :drop   | :approved              => :drop_approved
+  :drop   | :rejected or :canceled => :built
+  :drop   | :done                  => none
 }

@@ -245,7 +245,7 @@ test "the owner approves a proposal once, and later marks it done" {
 test "only the table's present owner decides" {
   with_board((ann, bo) => {
     id = proposed(bo, ["city"], 60)
-    for action in ["approve", "reject", "done"] {
+    for action in ["approve", "reject", "cancel", "done"] {
       expect act(bo, id, action).status() == 403 and act(admin(), id, action).status() == 403
     }
 
@@ -359,5 +359,25 @@ test "only a built index can be dropped, and by one proposal at a time" {
     expect propose_drop(admin(), index).status() == 403
     statuses = simulate(only: [], () => tasks.map_index(2, _ => propose_drop(bo, index).status()))
     expect statuses.sorted() == [201, 409]
+  })
+}
+
+// ## Canceling
+
+test "canceling an approved index gives back its space, and ends its cover" {
+  with_board((ann, bo) => {
+    id = proposed(bo, ["city"], 80)
+    expect is_conflict(act(ann, id, "cancel"), "wrong_status")
+    succeeds_in(ann, id, ["approve", "cancel"])
+    expect used_bytes() == 0 and is_conflict(act(ann, id, "done"), "wrong_status")
+    expect is_conflict(act(ann, built(ann, ["city"], 100), "cancel"), "wrong_status")
+  })
+}
+
+test "canceling an approved drop keeps the index, which covers again" {
+  with_board((ann, bo) => {
+    index = built(ann, ["city"], 80)
+    succeeds_in(ann, propose_drop(bo, index).text_at("id"), ["approve", "cancel"])
+    expect used_bytes() == 80 and is_covered_by(propose(bo, ["city"], 1), index)
   })
 }

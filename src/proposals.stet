@@ -18,6 +18,7 @@ pub fn add_routes(edit router: http.Router<Text>) {
   router.read("GET /proposals/:id", show)
   router.write("POST /proposals/:id/approve", approve)
   router.write("POST /proposals/:id/reject", reject)
+  router.write("POST /proposals/:id/cancel", cancel)
   router.write("POST /proposals/:id/done", finish)
 }
 
@@ -135,6 +136,10 @@ fn approve(caller: SignedIn<Text>, request: Request, id: Str) -> Response {
 
 fn reject(caller: SignedIn<Text>, request: Request, id: Str) -> Response {
   decide(caller, request, id, :reject)
+}
+
+fn cancel(caller: SignedIn<Text>, request: Request, id: Str) -> Response {
+  decide(caller, request, id, :cancel)
 }
 
 fn finish(caller: SignedIn<Text>, request: Request, id: Str) -> Response {

@@ -143,8 +143,8 @@ pub State is saved_state.Stored {
       before.proposals,
       (_, was, now) => match (was?.status, now?.status) {
         (none, some(:pending)) => true
-        (some(:pending), some(:approved | :rejected)) | (some(:approved), some(:done)) =>
-          was?.ask == now?.ask
+        (some(:pending), some(:approved | :rejected))
+          | (some(:approved), some(:canceled | :done)) => was?.ask == now?.ask
         _ => false
       },
     )
