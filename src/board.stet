@@ -28,16 +28,19 @@ spec fn is_covered_by(state: State, id: Str, table: Str, wanted: Columns) -> Boo
   state.indexes.row(id) is some(index) and covers(index, table, wanted)
 }
 
-// Returns the id of the oldest index on the table that covers these columns.
-pub fn find_cover(state: State, table: Str, wanted: Columns) -> Text? {
-  claim if result is some(id) { is_covered_by(state, id, table, wanted) }
+// Returns the id of the oldest index on the table that covers these columns. If they're those of
+// an index that exists, pass its id as `own_id`, so that it doesn't cover itself.
+pub fn find_cover(state: State, table: Str, wanted: Columns, own_id: Text? = none) -> Text? {
+  claim if result is some(id) { own_id != id and is_covered_by(state, id, table, wanted) }
   claim if result is none {
-    every id: Text { not is_covered_by(state, id, table, wanted) }
+    every id: Text { own_id == id or not is_covered_by(state, id, table, wanted) }
   }
 
   for row in state.indexes.all_with_key(it => it.table, table) {
     index = row.value()
-    if index.stage.gives_cover and begins_with(index.columns, wanted) { return row.key() }
+    if index.stage.gives_cover and begins_with(index.columns, wanted) and own_id != row.key() {
+      return row.key()
+    }
   }
 
   none

@@ -381,3 +381,37 @@ test "canceling an approved drop keeps the index, which covers again" {
     expect used_bytes() == 80 and is_covered_by(propose(bo, ["city"], 1), index)
   })
 }
+
+// ## Finding proposals
+
+fn listed_ids(path: Str) -> List<Text> {
+  reply = admin().get(path)
+  List.filled_by(reply.int_at("items.size"), at => reply.text_at("items.{at}.id"))
+}
+
+test "proposals are listed oldest first, by table and by status" {
+  with_board((ann, bo) => {
+    expect register_table(admin(), "orders", "bo", 100).status() == 201
+    (first, second) = (built(ann, ["a"], 1), proposed(bo, ["b"], 1))
+    other = propose(bo, ["a"], 1, table: "orders").text_at("id")
+
+    expect listed_ids("/proposals") == [first, second, other]
+    expect listed_ids("/proposals?table=people") == [first, second]
+    expect listed_ids("/proposals?status=pending") == [second, other]
+    expect listed_ids("/proposals?table=people&status=pending") == [second]
+    expect listed_ids("/proposals?from={bo.get("/proposals?limit=2").text_at("next")}") == [other]
+    expect bo.get("/proposals?status=lost").status() == 400
+    expect bo.get("/proposals?table=lost").status() == 404
+  })
+}
+
+test "a pending proposal shows a wider one that came later, and the owner chooses" {
+  with_board((ann, bo) => {
+    narrow = proposed(bo, ["surname"], 10)
+    expect not ann.get("/proposals/{narrow}").contains("covered_by")
+
+    wide = proposed(bo, ["surname", "city"], 10)
+    expect ann.get("/proposals/{narrow}").text_at("covered_by.id") == wide
+    succeeds_in(ann, narrow, ["approve"])
+  })
+}

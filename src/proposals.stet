@@ -7,14 +7,15 @@ import server/verbs { Verbs }
 import ./board { Refusal }
 import ./columns { Columns }
 import ./lifecycle { Action, Kind, Stage, Status }
-import ./paging { Listing, PageWanted }
-import ./state { database, IndexSize, Name, Proposal, State }
+import ./paging { Listing, PageSize, PageWanted }
+import ./state { database, IndexSize, Name, Proposal, State, wildcard }
 import ./tables
 
 pub fn add_routes(edit router: http.Router<Text>) {
   router.write("POST /tables/:name/indexes", propose_index)
   router.read("GET /tables/:name/indexes", list_indexes)
   router.write("POST /indexes/:id/drop", propose_drop)
+  router.read("GET /proposals", list)
   router.read("GET /proposals/:id", show)
   router.write("POST /proposals/:id/approve", approve)
   router.write("POST /proposals/:id/reject", reject)
@@ -50,11 +51,21 @@ data ProposalView is Json {
   proposed_at: Moment,
   status: Status,
   decisions: List<DecisionView>,
+  covered_by: IndexView?,
 }
 
 fn proposal_view(state: State, id: Str) -> ProposalView {
   Proposal { ask, status, decisions } =
     state.proposals.get(id) else fail error.not_found("There is no such proposal.")
+
+  // A wider index may have been proposed since, and the owner should know before approving this.
+  is_new_index = ask.kind is :create and status is :pending
+  cover = if is_new_index {
+    board.find_cover(state, ask.table, ask.columns, own_id: id)
+  } else {
+    none
+  }
+
   ProposalView {
     id,
     kind: ask.kind,
@@ -66,6 +77,7 @@ fn proposal_view(state: State, id: Str) -> ProposalView {
     proposed_at: ask.at,
     status,
     decisions: decisions.map(it => DecisionView { status: it.status, by: it.by, at: it.at }),
+    covered_by: cover.map(other => index_view(state, other)),
   }
 }
 
@@ -165,6 +177,22 @@ fn list_indexes(
     _ = tables.find(state, name)
     rows = state.indexes.all_with_key(it => it.table, name)
     paging.listing(rows.page(wanted.from, wanted.limit, (id, _) => index_view(state, id)))
+  })
+}
+
+data ProposalsWanted is http.Query {
+  table: Name?,
+  status: Status?,
+  from: Text = "",
+  limit: PageSize = paging.usual_page_size,
+}
+
+fn list(_: SignedIn<Text>, request: Request, wanted: ProposalsWanted) -> Listing<ProposalView> {
+  database.read(request, state => {
+    if wanted.table is some(name) { _ = tables.find(state, name) }
+    key: (Text, Text) = (wanted.table else wildcard, wanted.status?.name else wildcard)
+    rows = state.proposals.all_with_key(it => it.table_and_status, key)
+    paging.listing(rows.page(wanted.from, wanted.limit, (id, _) => proposal_view(state, id)))
   })
 }
 

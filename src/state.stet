@@ -67,11 +67,25 @@ pub data Decision { status: Status, by: Text, at: Moment }
 
 pub data Proposal { ask: Ask, status: Status = :pending, decisions: List<Decision> = [] }
 
+pub data ProposalKeys { table_and_status: store.Index<(Text, Text)> }
+
+// In a key of `table_and_status`, this stands for any table or any status.
+pub const wildcard = ""
+
+pub ProposalKeys is store.Indexes<Text, Proposal> {
+  fn add_keys(edit self, _id: Text, proposal: Proposal) {
+    @table_and_status.add((proposal.ask.table, proposal.status.name))
+    @table_and_status.add((proposal.ask.table, wildcard))
+    @table_and_status.add((wildcard, proposal.status.name))
+    @table_and_status.add((wildcard, wildcard))
+  }
+}
+
 pub type State {
   pub developers: store.Table<Text, Developer, store.InMemory, DeveloperKeys> = store.Table(),
   pub tables: store.Table<Text, Table> = store.Table(),  // by name
   pub indexes: store.Table<Text, Index, store.InMemory, IndexKeys> = store.Table(),
-  pub proposals: store.Table<Text, Proposal> = store.Table(),
+  pub proposals: store.Table<Text, Proposal, store.InMemory, ProposalKeys> = store.Table(),
 }
 
 pub State is store.Tables
