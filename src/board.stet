@@ -8,6 +8,8 @@ pub type Refusal =
   | not_a_developer
   | no_such_table
   | covered(Text)  // This has the id of the index that's responsible.
+  | table_is_full
+  | too_many_pending
   | no_such_index
   | not_droppable(Stage)
   | no_such_proposal
@@ -48,6 +50,20 @@ pub fn find_cover(state: State, table: Str, wanted: Columns, own_id: Text? = non
 
 // ## Proposing
 
+// Each proposal is compared with all of its table's indexes, so their number is limited. The second
+// limit keeps one developer from taking all of those places.
+pub const max_indexes_per_table = 1_000
+pub const max_pending_per_developer = 100
+
+fn quota_refusal(state: State, table: Str, proposer: Str) -> Refusal? {
+  if state.indexes.count_by(it => it.table, table) >= max_indexes_per_table {
+    return :table_is_full
+  }
+
+  pending = state.proposals.count_by(it => it.pending_indexes, (table, proposer))
+  if pending >= max_pending_per_developer { :too_many_pending } else { none }
+}
+
 // Returns the proposal's id, which is also the new index's.
 pub fn propose_index(
   edit state: State,
@@ -59,6 +75,7 @@ pub fn propose_index(
   if tx.role != developer_role { fail Refusal.not_a_developer }
   if not state.tables.has(table) { fail Refusal.no_such_table }
   if find_cover(state, table, columns) is some(other) { fail Refusal.covered(other) }
+  if quota_refusal(state, table, tx.user_id) is some(refusal) { fail refusal }
 
   id = tx.new_id()
   ask = Ask {

@@ -96,6 +96,14 @@ fn refuse(state: State, refusal: Refusal) -> Response {
     :not_a_developer =>
       error.forbidden("Only a developer can make a proposal.", code: "not_a_developer")
     :no_such_table => error.not_found("There is no such table.")
+    :table_is_full => error.conflict(
+      "A table can have {board.max_indexes_per_table} indexes, counting proposed ones.",
+      code: "table_is_full",
+    )
+    :too_many_pending => error.conflict(
+      "You can have {board.max_pending_per_developer} indexes pending on one table.",
+      code: "too_many_pending",
+    )
     :no_such_index => error.not_found("There is no such index.")
     :not_droppable(stage) => error.conflict(
       "Only an index at the stage built can be dropped, and this one is at {stage}.",

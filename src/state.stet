@@ -67,7 +67,10 @@ pub data Decision { status: Status, by: Text, at: Moment }
 
 pub data Proposal { ask: Ask, status: Status = :pending, decisions: List<Decision> = [] }
 
-pub data ProposalKeys { table_and_status: store.Index<(Text, Text)> }
+pub data ProposalKeys {
+  table_and_status: store.Index<(Text, Text)>,
+  pending_indexes: store.Index<(Text, Text)>,  // by table and proposer
+}
 
 // In a key of `table_and_status`, this stands for any table or any status.
 pub const wildcard = ""
@@ -78,6 +81,9 @@ pub ProposalKeys is store.Indexes<Text, Proposal> {
     @table_and_status.add((proposal.ask.table, wildcard))
     @table_and_status.add((wildcard, proposal.status.name))
     @table_and_status.add((wildcard, wildcard))
+    if proposal.ask.kind is :create and proposal.status is :pending {
+      @pending_indexes.add((proposal.ask.table, proposal.ask.proposer))
+    }
   }
 }
 
