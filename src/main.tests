@@ -1,6 +1,8 @@
 // These tests run the real server on a simulated network, disk and clock.
 import json
 import tasks
+import server/access_test { Customer }
+import server/request_search
 import server/scenarios {
   Reply, TestClient, anonymous, as_user, count_writes_containing, kill, start,
 }
@@ -414,4 +416,68 @@ test "a pending proposal shows a wider one that came later, and the owner choose
     expect ann.get("/proposals/{narrow}").text_at("covered_by.id") == wide
     succeeds_in(ann, narrow, ["approve"])
   })
+}
+
+// ## Faults and strangers
+
+fn approve_once(owner: TestClient, id: Str) -> Reply {
+  act(owner.with_header("idempotency-key", "approve-{id}"), id, "approve")
+}
+
+// This runs many times, with a crash, a power loss or a disk fault at each write in turn.
+test "whatever fails, an acknowledged approval is kept and the budget holds" {
+  with_board((ann, bo) => {
+    ids = ["a", "b", "c"].map(column => proposed(bo, [column], 40))
+    replies = simulate(() => tasks.map_index(3, i => approve_once(ann, ids[i])))
+
+    approved = listed_ids("/proposals?status=approved")
+    expect approved.size <= 2 and used_bytes() == 40 * approved.size
+    for i, reply in replies {
+      if reply.end is :status(200) { expect approved.has(ids[i]) }
+    }
+
+    // A client that got no reply tries again with the same key.
+    expect ids.map(id => approve_once(ann, id).status()).sorted() == [200, 200, 409]
+    expect used_bytes() == 80
+  })
+}
+
+// Takes a table through every route, and leaves a proposal at each step for the searches to use.
+fn set_up_team(name: Str) -> Customer {
+  (owner, member, leaver) = (developer(name), developer("{name}-member"), developer("{name}-left"))
+  expect admin().delete("/developers/{name}-left/token").status() == 204
+
+  table = "{name}-table"
+  expect register_table(admin(), table, name, 3).status() == 201
+  expect admin().patch("/tables/{table}", `{"budget_bytes":4}`).status() == 200
+
+  ids = ["a", "b", "c", "d", "e", "f"].map(
+    column => propose(member, ["{name}_{column}"], 1, table).text_at("id")
+  )
+  succeeds_in(owner, ids[0], ["reject"])
+  succeeds_in(owner, ids[1], ["approve", "cancel"])
+  for id in ids[2..4] { succeeds_in(owner, id, ["approve", "done"]) }
+  succeeds_in(owner, ids[4], ["approve"])
+  expect propose_drop(owner, ids[2]).status() == 201
+
+  Customer {
+    people: [owner, member],
+    staff: [admin()],
+    staff_only: ["/developers/*", "POST /tables", "PATCH /tables/:name"],
+    refused: [(member, "POST /proposals/*"), (leaver, "/* except /healthz")],
+  }
+}
+
+// The developers share one database, so each may read about any table and make proposals for it.
+test "each route refuses those who may not use it" {
+  set_time_limit(5m)
+  access_test.run(with_server, set_up_team, [
+    :shared("GET /*"),
+    :shared("POST /tables/:name/indexes"),
+    :shared("POST /indexes/:id/drop"),
+  ])
+}
+
+test "no sequence of requests breaks a rule or causes a panic" (seed: request_search.Seed) {
+  request_search.run(with_server, seed, set_up_team)
 }
