@@ -116,15 +116,27 @@ pub fn decide(edit state: State, tx: Tx, id: Str, action: Action) {
   if table.owner != tx.user_id { fail Refusal.not_the_owner }
   if proposal.status != action.needs { fail Refusal.wrong_status(proposal.status) }
 
-  move_index(edit state, proposal.ask.index_id, stage_for(proposal.ask.kind, action.leaves))
+  index = index_of(state, proposal)
+  move_index(edit state, proposal.ask.index_id, index, stage_for(proposal.ask.kind, action.leaves))
   proposal.status = action.leaves
   proposal.decisions.push(Decision { status: action.leaves, by: tx.user_id, at: tx.now })
   state.proposals.put(id, proposal)
 }
 
+// Returns the index that a pending or approved proposal is about.
+fn index_of(state: State, proposal: Proposal) -> Index {
+  Proposal { ask, status, .. } = proposal
+  index = state.indexes.get(ask.index_id) else panic("an open proposal's index exists")
+  is_as_asked = index.table == ask.table and index.size_bytes == ask.size_bytes
+  if not (is_as_asked and stage_for(ask.kind, status) == index.stage) {
+    panic("an index agrees with its open proposal")
+  }
+
+  index
+}
+
 // Puts an index in a new stage, or removes it, and charges its table for the difference in space.
-fn move_index(edit state: State, id: Str, stage: Stage?) {
-  index = state.indexes.get(id) else panic("an open proposal's index exists")
+fn move_index(edit state: State, id: Str, index: Index, stage: Stage?) {
   var table = state.tables.get(index.table) else panic("a table is never removed")
   needed_bytes = space_in(stage, index) - space_in(index.stage, index)
   free_bytes = table.budget_bytes - table.used_bytes

@@ -126,13 +126,16 @@ pub State is saved_state.Stored {
       was is not none or not (now is some(index) and before.has_cover_for(index))
     })
 
-    tx.guard_rule("a new index isn't covered by another", not_covered)
+    kept_not_covered = tx.keeps_rule("a new index isn't covered by another", not_covered)
+    proved require kept_not_covered
 
     own_proposals = proposals.all_changes(before.proposals, (_, was, now) => {
       was is not none or (now?.ask.proposer == tx.user_id and not is_admin)
     })
 
-    tx.guard_rule("a proposal is made by the developer that it names", own_proposals)
+    kept_own_proposals =
+      tx.keeps_rule("a proposal is made by the developer that it names", own_proposals)
+    proved require kept_own_proposals
 
     // No table can be over its budget, by its type. This rule keeps the amount honest.
     space_adds_up = indexes.totals_match(
@@ -144,7 +147,9 @@ pub State is saved_state.Stored {
       total: table => table.used_bytes,
     )
 
-    tx.guard_rule("a table uses the space of its approved and built indexes", space_adds_up)
+    kept_space_adds_up =
+      tx.keeps_rule("a table uses the space of its approved and built indexes", space_adds_up)
+    proved require kept_space_adds_up
 
     owner_decides = proposals.all_old_rows(
       before.proposals,
@@ -157,7 +162,8 @@ pub State is saved_state.Stored {
         (none, none) => true
       })
 
-    tx.guard_rule("only a table's owner decides its proposals", owner_decides)
+    kept_owner_decides = tx.keeps_rule("only a table's owner decides its proposals", owner_decides)
+    proved require kept_owner_decides
 
     in_order = proposals.all_changes(
       before.proposals,
@@ -169,17 +175,19 @@ pub State is saved_state.Stored {
       },
     )
 
-    tx.guard_rule(
+    kept_in_order = tx.keeps_rule(
       "a proposal moves forward a step at a time, and asks for the same thing",
       in_order,
     )
+    proved require kept_in_order
 
     index_follows = proposals.all_changes(before.proposals, (_, _, now) => {
       proposal = now else return true
       indexes.get(proposal.ask.index_id)?.stage == stage_for(proposal.ask.kind, proposal.status)
     })
 
-    tx.guard_rule("an index follows its proposal", index_follows)
+    kept_index_follows = tx.keeps_rule("an index follows its proposal", index_follows)
+    proved require kept_index_follows
   }
 }
 
