@@ -30,6 +30,10 @@ spec fn is_covered_by(state: State, id: Str, table: Str, wanted: Columns) -> Boo
   state.indexes.row(id) is some(index) and covers(index, table, wanted)
 }
 
+spec fn is_covered(state: State, table: Str, wanted: Columns) -> Bool {
+  any id: Text { is_covered_by(state, id, table, wanted) }
+}
+
 // Returns the id of the oldest index on the table that covers these columns. If they're those of
 // an index that exists, pass its id as `own_id`, so that it doesn't cover itself.
 pub fn find_cover(state: State, table: Str, wanted: Columns, own_id: Text? = none) -> Text? {
@@ -72,6 +76,17 @@ pub fn propose_index(
   columns: Columns,
   size_bytes: IndexSize,
 ) -> Text {
+  claim succeeds
+    == (tx.role == developer_role
+      and (old state).tables.has(table)
+      and not is_covered(old state, table, columns)
+      and quota_refusal(old state, table, tx.user_id) is none)
+
+  claim if fails Refusal.covered(other) { is_covered_by(old state, other, table, columns) }
+
+  // The same index can't be asked for twice in a row.
+  claim if succeeds { is_covered_by(state, result, table, columns) }
+
   if tx.role != developer_role { fail Refusal.not_a_developer }
   if not state.tables.has(table) { fail Refusal.no_such_table }
   if find_cover(state, table, columns) is some(other) { fail Refusal.covered(other) }
@@ -110,7 +125,43 @@ pub fn propose_drop(edit state: State, edit tx: Tx, index_id: Str) -> Text {
 
 // ## Deciding
 
+// How an action changes the space that a table uses. A drop frees nothing until it's done.
+spec fn change_in_space(ask: Ask, action: Action) -> Int {
+  match (ask.kind, action) {
+    (:create, :approve) => ask.size_bytes
+    (:create, :cancel) | (:drop, :finish) => -ask.size_bytes
+    _ => 0
+  }
+}
+
+// Whether a proposal's index covers others once the action is taken.
+spec fn covers_after(ask: Ask, action: Action) -> Bool {
+  match ask.kind {
+    :create => action is :approve | :finish
+    :drop => action is :reject | :cancel
+  }
+}
+
 pub fn decide(edit state: State, tx: Tx, id: Str, action: Action) {
+  // The stored rules would all hold if every decision were refused, so this says when one isn't.
+  claim succeeds
+    == ((old state).proposals.row(id) is some(was)
+      and (old state).tables.row(was.ask.table) is some(table)
+      and table.owner == tx.user_id
+      and was.status == (if action is :approve | :reject { Status.pending } else { :approved })
+      and table.used_bytes + change_in_space(was.ask, action) <= table.budget_bytes)
+
+  claim if succeeds and (old state).proposals.row(id) is some(was) {
+    (old state).tables.row(was.ask.table) is some(before)
+      and state.tables.row(was.ask.table) is some(after)
+      and after.used_bytes == before.used_bytes + change_in_space(was.ask, action)
+  }
+
+  claim if succeeds and (old state).proposals.row(id) is some(was) {
+    covers_after(was.ask, action)
+      == (state.indexes.row(was.ask.index_id) is some(index) and index.stage is not :drop_approved)
+  }
+
   var proposal = state.proposals.get(id) else fail Refusal.no_such_proposal
   table = state.tables.get(proposal.ask.table) else panic("a table is never removed")
   if table.owner != tx.user_id { fail Refusal.not_the_owner }
