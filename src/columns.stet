@@ -31,7 +31,8 @@ pub fn begins_with(whole: [ColumnName], start: [ColumnName]) -> Bool {
 
   if start.size > whole.size { return false }
   for at, name in start {
-    if not name.equals_no_case_ascii(whole[at]) { return false }
+    // Most matching names are spelled alike, and that's much quicker to test.
+    if name != whole[at] and not name.equals_no_case_ascii(whole[at]) { return false }
   }
 
   true

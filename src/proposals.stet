@@ -204,4 +204,6 @@ fn list(_: SignedIn<Text>, request: Request, wanted: ProposalsWanted) -> Listing
   })
 }
 
-fn show(_: SignedIn<Text>, id: Str) -> ProposalView { proposal_view(database.state(), id) }
+fn show(_: SignedIn<Text>, request: Request, id: Str) -> ProposalView {
+  database.read(request, state => proposal_view(state, id))
+}

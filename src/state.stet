@@ -194,7 +194,12 @@ pub State is saved_state.Stored {
 fn State.is_owner(self, user: Str, table: Str) -> Bool { @tables.get(table)?.owner == user }
 
 fn State.has_cover_for(self, index: Index) -> Bool {
-  @indexes.all_with_key(it => it.table, index.table).values().any(other => {
-    other.stage is not :drop_approved and begins_with(other.columns, index.columns)
-  })
+  for row in @indexes.all_with_key(it => it.table, index.table) {
+    other = row.value()
+    if other.stage is not :drop_approved and begins_with(other.columns, index.columns) {
+      return true
+    }
+  }
+
+  false
 }
