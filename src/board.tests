@@ -1,4 +1,5 @@
 import server/saved_state
+import ./columns { ColumnName }
 import ./state { Table }
 
 fn state_with_table() -> State {
@@ -89,7 +90,7 @@ fn Model.pick(self, number: u8) -> Int? {
 
 fn propose_in_both(edit state: State, edit model: Model, letters: Str, size: IndexSize) {
   var tx = tx_for(state, "bo")
-  columns: Columns = letters.char_list().map<columns.ColumnName>(letter => "{letter}")
+  columns: Columns = letters.char_list().map<ColumnName>(letter => "{letter}")
   if model.cover(letters) is some(cover) {
     expect propose_index(edit state, edit tx, "people", columns, size) fails e
       and e == :covered(cover)

@@ -4,7 +4,7 @@ import tasks
 import server/access_test { Customer }
 import server/request_search
 import server/scenarios {
-  Reply, TestClient, anonymous, as_user, count_writes_containing, kill, start,
+  Reply, TestClient, anonymous, as_user, count_writes_containing, kill, start, wait,
 }
 
 with scenarios
@@ -306,6 +306,40 @@ test "an approval and a cut in the budget that arrive together can't both succee
     )
 
     expect (approval.status(), cut.status(), used_bytes()) is (200, 409, 60) | (409, 200, 0)
+  })
+}
+
+test "an approval that's still arriving when its token is revoked isn't saved" {
+  with_board((ann, bo) => {
+    id = proposed(bo, ["a"], 60)
+    (approval, _) = tasks.all(
+      () => ann.with_slow_body(4s).post("/proposals/{id}/approve", `{"padding":"to send slowly"}`),
+      () => {
+        wait(2s)
+        admin().delete("/developers/ann/token")
+      },
+    )
+
+    // The server library turns it away before it reaches the route, and tells it to try again.
+    expect approval.status() == 503 and used_bytes() == 0
+    expect act(ann, id, "approve").status() == 401
+  })
+}
+
+test "an approval that signs in while its token's revocation is being saved isn't saved" {
+  with_board((ann, bo) => {
+    id = proposed(bo, ["a"], 60)
+    scenarios.set_disk_fault(:slow(2s))
+    (_, approval) = tasks.all(
+      () => admin().delete("/developers/ann/token"),
+      () => {
+        wait(1s)
+        act(ann, id, "approve")
+      },
+    )
+
+    expect approval.status() == 401 and approval.text_at("error") == "token_revoked"
+    expect used_bytes() == 0
   })
 }
 
