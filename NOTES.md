@@ -14,3 +14,18 @@
 5. A proposal is decided once, is done only after it's approved, and never changes what it asks for.
 6. Only the administrator registers developers, tables, owners and budgets.
 7. Whatever the service has acknowledged survives a crash.
+
+## Other rules
+- The administrator isn't a developer, and can't propose or decide. They can give a table a new owner, who takes over its open proposals.
+- Everyone who is signed in can read every table, index and proposal.
+- Developers and tables are never removed. Revoking a token leaves that developer's proposals and tables as they are.
+- A developer's or a table's name is 1 to 128 of `a-z 0-9 _ - . @ $`, and doesn't begin with a dot.
+- An index has 1 to 32 different columns. A column's name has 1 to 128 characters, none of them control or invisible ones, and no space at either end. It's kept as written, and compared without regard to the case of A to Z.
+- An index covers one with exactly the same columns. If several cover a proposal, the refusal names the oldest.
+- Sizes are whole bytes, up to 10^15. An index has at least 1, and a budget may be 0. An index keeps its estimated size once it's built.
+- An index that wouldn't fit can still be proposed. Its approval is refused, and it stays pending.
+- A budget can't be lowered below what the table uses.
+- An index that the database already has is recorded by proposing it, approving it and marking it done.
+- Canceling an approved drop makes the index cover again, even if an equal one was proposed meanwhile. That one stays.
+- A table has at most 1,000 indexes, counting proposed ones, and a developer at most 100 pending on one table.
+- Developers and tables are listed by name, and indexes and proposals oldest first.

@@ -1,3 +1,74 @@
 # Index Change Review Board
 
-An HTTP service where developers propose database indexes, and table owners approve them within storage budgets. It's being built: so far the administrator can register developers.
+An HTTP service where developers propose database indexes, or dropping them, and each table's owner approves them within a storage budget. A proposal that another index already covers is refused. The service keeps these records, and never touches the real database.
+
+## Running it
+
+    stet build
+    export ADMIN_TOKEN=$(head -c 24 /dev/urandom | base64)
+    tmp/main &
+
+`ADMIN_TOKEN` is the administrator's token, of at least 16 bytes. It listens on `HOST` and `PORT` (127.0.0.1:8080), and saves its data in the folder `DATA` (data/).
+
+    api() { curl -s -H "Authorization: Bearer $1" "127.0.0.1:8080$2" "${@:3}"; echo; }
+    field() { grep -o "\"$1\":\"[^\"]*" | head -1 | cut -d'"' -f4; }
+
+    ANN=$(api $ADMIN_TOKEN /developers --json '{"name":"ann"}' | field token)
+    BO=$(api $ADMIN_TOKEN /developers --json '{"name":"bo"}' | field token)
+    api $ADMIN_TOKEN /tables --json '{"name":"people","owner":"ann","budget_bytes":1000000}'
+
+    ID=$(api $BO /tables/people/indexes --json '{"columns":["surname","city"],"size_bytes":600000}' | field id)
+    api $BO /tables/people/indexes --json '{"columns":["surname"],"size_bytes":200000}'  # 409, names $ID
+    api $ANN /proposals/$ID/approve -X POST
+    api $ANN /proposals/$ID/done -X POST
+
+## Routes
+
+| Route | Who | What it does |
+|-|-|-|
+| `POST /developers` | administrator | Takes `name`, and shows the new token once |
+| `GET /developers` | administrator | Lists them |
+| `POST`, `DELETE /developers/:name/token` | administrator | Replaces or revokes a token |
+| `POST /tables` | administrator | Takes `name`, `owner` and `budget_bytes` |
+| `PATCH /tables/:name` | administrator | Changes `owner`, `budget_bytes` or both |
+| `GET /tables`, `/tables/:name` | signed in | Shows the owner, the budget and `used_bytes` |
+| `GET /tables/:name/indexes` | signed in | Lists a table's indexes, each with its `stage` |
+| `POST /tables/:name/indexes` | developer | Proposes an index, with `columns` and `size_bytes`. The index gets the proposal's id |
+| `POST /indexes/:id/drop` | developer | Proposes dropping a built index |
+| `GET /proposals`, `/proposals/:id` | signed in | Shows who asked and who decided. Filter by `?table=` and `?status=` |
+| `POST /proposals/:id/approve`, `/reject` | table's owner | Decides a pending proposal |
+| `POST /proposals/:id/done`, `/cancel` | table's owner | Says that an approved one was carried out, or won't be |
+| `GET /healthz` | anyone | Says that the service is up |
+
+A list is `{"items": […], "next": …}`. Pass `next` as `?from=` for the following page, and `?limit=` for up to 200 items. A write that repeats an `idempotency-key` header isn't done twice.
+
+An error is `{"error": code, "message": …}`. A 409's code is `covered`, which has the responsible index in `covered_by`, or `over_budget`, `wrong_status`, `not_droppable`, `budget_below_use`, `name_taken`, `table_is_full` or `too_many_pending`.
+
+## Cover and space
+
+| Latest proposal | The index's `stage` | Covers others | Uses the budget |
+|-|-|-|-|
+| create, pending | `proposed` | yes | no |
+| create, approved | `approved` | yes | yes |
+| create, done; or drop, rejected or canceled | `built` | yes | yes |
+| drop, pending | `drop_proposed` | yes | yes |
+| drop, approved | `drop_approved` | no | yes |
+| create, rejected or canceled; or drop, done | it's gone | no | no |
+
+- **A drop frees its space when it's marked done,** since the real database holds the index until then.
+- **When a covering proposal is rejected,** it stops covering at once. Proposals that it caused to be refused weren't stored, and can be sent again.
+
+NOTES.md has the smaller rules, and the questions that the spec leaves open.
+
+## How it's checked
+
+**Proved,** taking the store library's word for how it keeps rows:
+- No route can take a table over its budget, or make its `used_bytes` differ from the sum of the indexes that use the budget. A drop frees nothing until it's done.
+- No route can add a covered index. A refusal as covered picks an index that does cover it, and a developer's proposal for a registered table is refused only for cover or a quota.
+- Only a table's owner can change a proposal. A proposal only moves forward, never changes what it asks for, and leaves its index covering or not as the table above says.
+- An owner's decision is refused only if the proposal has the wrong status, or wouldn't fit in the budget.
+- Only the administrator's role can change developers, owners and budgets.
+
+**Checked as it runs:** those rules about what a route can save are also tested on every change, before it's saved. That an index still agrees with its open proposal is checked at each decision, and the proofs rely on that check.
+
+**Only tested:** sign-in and revoking tokens, who may read, the checks on input, the quotas, when a drop may be proposed, and the JSON of replies and lists. So is the store's part: that requests which arrive together take effect one at a time, and that what was acknowledged survives a crash, a power loss or a full disk. test/run.stet tries the built server on the largest table that the limits allow.
