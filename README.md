@@ -63,12 +63,12 @@ NOTES.md has the smaller rules, and the questions that the spec leaves open.
 ## How it's checked
 
 **Proved,** taking the store library's word for how it keeps rows:
-- No route can take a table over its budget, or make its `used_bytes` differ from the sum of the indexes that use the budget. A drop frees nothing until it's done.
+- An approval succeeds only if it fits in the table's budget. No route can make a table's `used_bytes` differ from the sum of the indexes that use the budget. A drop frees nothing until it's done.
 - No route can add a covered index. A refusal as covered picks an index that does cover it, and a developer's proposal for a registered table is refused only for cover or a quota.
 - Only a table's owner can change a proposal. A proposal only moves forward, never changes what it asks for, and leaves its index covering or not as the table above says.
 - An owner's decision is refused only if the proposal has the wrong status, or wouldn't fit in the budget.
 - Only the administrator's role can change developers, owners and budgets.
 
-**Checked as it runs:** those rules about what a route can save are also tested on every change, before it's saved. That an index still agrees with its open proposal is checked at each decision, and the proofs rely on that check.
+**Checked as it runs:** those rules about what a route can save are also tested on every change, before it's saved. A table's type refuses any edit that would leave it over its budget, which also backs up the refusal to lower a budget too far. That an index still agrees with its open proposal is checked at each decision, and the proofs rely on that check.
 
 **Only tested:** sign-in and revoking tokens, who may read, the checks on input, the quotas, when a drop may be proposed, and the JSON of replies and lists. So is the store's part: that requests which arrive together take effect one at a time, and that what was acknowledged survives a crash, a power loss or a full disk. test/run.stet tries the built server on the largest table that the limits allow.
