@@ -122,6 +122,18 @@ pub State is saved_state.Stored {
       tx.keeps_rule("only the administrator sets owners and budgets", admin_sets_terms)
     proved require kept_admin_sets_terms
 
+    never_removed = developers.all_changes(before.developers, (_, _, now) => now is not none)
+      and tables.all_changes(before.tables, (_, _, now) => now is not none)
+
+    kept_never_removed = tx.keeps_rule("developers and tables are never removed", never_removed)
+    proved require kept_never_removed
+
+    owner_exists =
+      tables.all_new_values(before.tables, table => table.owner, owner => developers.has(owner))
+
+    kept_owner_exists = tx.keeps_rule("a table's owner is a registered developer", owner_exists)
+    proved require kept_owner_exists
+
     not_covered = indexes.all_changes(before.indexes, (_, was, now) => {
       was is not none or not (now is some(index) and before.has_cover_for(index))
     })

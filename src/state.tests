@@ -66,6 +66,19 @@ test "only the administrator sets owners and budgets" {
   expect broken_rule(user, state => state.edit_table(it => { it.budget_bytes = 101 })) == rule
 }
 
+test "developers and tables are never removed" {
+  rule = "developers and tables are never removed"
+  expect broken_rule("admin", state => state.developers.remove(each("ann", "bo"))) == rule
+  expect broken_rule("admin", state => state.tables.remove("people")) == rule
+}
+
+test "a table's owner is a registered developer" {
+  rule = "a table's owner is a registered developer"
+  orders = Table { owner: "cy", budget_bytes: 1 }
+  expect broken_rule("admin", state => state.tables.insert("orders", orders)) == rule
+  expect broken_rule("admin", state => state.edit_table(it => { it.owner = "cy" })) == rule
+}
+
 test "a new index isn't covered by another" {
   expect broken_rule("bo", state => state.indexes.insert("new", index_on(["city"]))) is none
   expect broken_rule("bo", state => state.indexes.insert("new", index_on(["surname"])))
