@@ -193,6 +193,17 @@ pub State is saved_state.Stored {
     )
     proved require kept_in_order
 
+    true_history = proposals.all_changes(before.proposals, (_, was, now) => match (was, now) {
+      (none, some(new)) => new.decisions.is_empty() and new.ask.at == tx.now
+      (some(earlier), some(later)) => later.decisions
+        == earlier.decisions + [Decision { status: later.status, by: tx.user_id, at: tx.now }]
+      (_, none) => false
+    })
+
+    kept_true_history =
+      tx.keeps_rule("a proposal keeps a true record of who decided, and when", true_history)
+    proved require kept_true_history
+
     index_follows = proposals.all_changes(before.proposals, (_, _, now) => {
       proposal = now else return true
       indexes.get(proposal.ask.index_id)?.stage == stage_for(proposal.ask.kind, proposal.status)

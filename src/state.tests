@@ -34,7 +34,10 @@ fn proposal_for(index_id: Str, proposer: Str) -> Proposal {
 
 // Returns the name of the rule that `user` would break by this edit of the sample, if any.
 fn broken_rule(user: Str, make_edit: fn(edit State)) -> Text? {
-  before = sample_state()
+  broken_rule_from(sample_state(), user, make_edit)
+}
+
+fn broken_rule_from(before: State, user: Str, make_edit: fn(edit State)) -> Text? {
   role = if user == "admin" { admin_role } else { developer_role }
   var after = copy before, tx = saved_state.fake_tx(user, Moment.epoch(), role)
   make_edit(edit after)
@@ -91,8 +94,15 @@ test "a proposal is made by the developer that it names" {
     == "a proposal is made by the developer that it names"
 }
 
-fn State.set_status(edit self, status: Status) {
-  expect @proposals.update("wide", proposal => { proposal.status = status })
+fn State.edit_proposal(edit self, id: Str, change: fn(edit Proposal)) {
+  expect @proposals.update(id, change)
+}
+
+fn State.set_status(edit self, status: Status, id: Str = "wide") {
+  @edit_proposal(id, proposal => {
+    proposal.status = status
+    proposal.decisions.push(Decision { status, by: "ann", at: Moment.epoch() })
+  })
 }
 
 fn State.set_stage(edit self, stage: Stage) {
@@ -127,6 +137,56 @@ test "a proposal moves forward a step at a time, and asks for the same thing" {
     state.force_approval(60)
     expect state.proposals.update("wide", proposal => { proposal.ask.size_bytes = 1 })
   }) == rule
+}
+
+fn approved_state() -> State {
+  var state = sample_state()
+  state.force_approval(60)
+  state
+}
+
+fn State.force_finish(edit self) {
+  @set_status(:done)
+  @set_stage(:built)
+}
+
+// Adds a proposal and its index, as Bo would.
+fn State.force_proposal(edit self, id: Str, columns: Columns) {
+  var proposal = proposal_for(id, "bo")
+  proposal.ask.columns = columns
+  @proposals.insert(id, proposal)
+  @indexes.insert(id, index_on(columns))
+}
+
+const true_history_rule = "a proposal keeps a true record of who decided, and when"
+
+test "a new proposal has the true time, and no decisions" {
+  expect broken_rule("bo", state => state.force_proposal("new", ["age"])) is none
+  expect broken_rule("bo", state => {
+    state.force_proposal("new", ["age"])
+    state.edit_proposal("new", it => match each(0..2) {
+      0 => it.ask.at += 1s
+      else => it.decisions.push(Decision { status: :approved, by: "ann", at: Moment.epoch() })
+    })
+  }) == true_history_rule
+}
+
+type Forgery = other_name | other_time | other_status | left_out | doubled | rewritten | erased
+
+test "a decision is recorded once, as it was made, and earlier ones are kept" {
+  expect broken_rule_from(approved_state(), "ann", state => state.force_finish()) is none
+  expect broken_rule_from(approved_state(), "ann", state => {
+    state.force_finish()
+    state.edit_proposal("wide", it => match each(Forgery.all) {
+      :other_name => it.decisions[1].by = "bo"
+      :other_time => it.decisions[1].at += 1s
+      :other_status => it.decisions[1].status = :canceled
+      :left_out => it.decisions.remove(1)
+      :doubled => it.decisions.push(it.decisions[1])
+      :rewritten => it.decisions[0].by = "bo"
+      :erased => it.decisions.remove(0)
+    })
+  }) == true_history_rule
 }
 
 test "an index follows its proposal" {
