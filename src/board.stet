@@ -176,13 +176,8 @@ pub fn decide(edit state: State, tx: Tx, id: Str, action: Action) {
 
 // Returns the index that a pending or approved proposal is about.
 fn index_of(state: State, proposal: Proposal) -> Index {
-  Proposal { ask, status, .. } = proposal
-  index = state.indexes.get(ask.index_id) else panic("an open proposal's index exists")
-  is_as_asked = index.table == ask.table and index.size_bytes == ask.size_bytes
-  if not (is_as_asked and stage_for(ask.kind, status) == index.stage) {
-    panic("an index agrees with its open proposal")
-  }
-
+  index = state.indexes.get(proposal.ask.index_id) else panic("an open proposal's index exists")
+  if proposal.expected_index() != index { panic("an index agrees with its open proposal") }
   index
 }
 

@@ -67,6 +67,12 @@ pub data Decision { status: Status, by: Text, at: Moment }
 
 pub data Proposal { ask: Ask, status: Status = :pending, decisions: List<Decision> = [] }
 
+// The index as this proposal leaves it, or none if that's gone.
+pub fn Proposal.expected_index(self) -> Index? {
+  stage = try stage_for(@ask.kind, @status)
+  Index { table: @ask.table, columns: @ask.columns, size_bytes: @ask.size_bytes, stage }
+}
+
 pub data ProposalKeys {
   table_and_status: store.Index<(Text, Text)>,
   pending_indexes: store.Index<(Text, Text)>,  // by table and proposer
@@ -206,12 +212,31 @@ pub State is saved_state.Stored {
 
     index_follows = proposals.all_changes(before.proposals, (_, _, now) => {
       proposal = now else return true
-      indexes.get(proposal.ask.index_id)?.stage == stage_for(proposal.ask.kind, proposal.status)
+      indexes.get(proposal.ask.index_id) == proposal.expected_index()
     })
 
     kept_index_follows = tx.keeps_rule("an index follows its proposal", index_follows)
     proved require kept_index_follows
+
+    index_is_fixed = indexes.all_changes(before.indexes, (_, was, now) => {
+      (some(earlier), some(later)) = (was, now) else return true
+      later == Index { ..earlier, stage: later.stage }
+    })
+
+    kept_index_is_fixed =
+      tx.keeps_rule("an index keeps its table, its columns and its size", index_is_fixed)
+    proved require kept_index_is_fixed
+
+    has_proposal =
+      indexes.all_changes(before.indexes, (id, _, _) => after.has_changed_proposal_for(id, before))
+
+    kept_has_proposal = tx.keeps_rule("an index changes only with its proposal", has_proposal)
+    proved require kept_has_proposal
   }
+}
+
+fn State.has_changed_proposal_for(self, index_id: Str, before: State) -> Bool {
+  not @proposals.all_changes(before.proposals, (_, _, now) => now?.ask.index_id != index_id)
 }
 
 fn State.is_owner(self, user: Str, table: Str) -> Bool { @tables.get(table)?.owner == user }

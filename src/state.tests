@@ -1,5 +1,6 @@
 // These tests break each rule in `State.rules` on purpose. The routes never do, so nothing else
 // would notice if a rule were weakened or removed.
+import ./columns { ColumnName }
 
 // Ann owns the table, and Bo has proposed an index on it.
 fn sample_state() -> State {
@@ -83,8 +84,8 @@ test "a table's owner is a registered developer" {
 }
 
 test "a new index isn't covered by another" {
-  expect broken_rule("bo", state => state.indexes.insert("new", index_on(["city"]))) is none
-  expect broken_rule("bo", state => state.indexes.insert("new", index_on(["surname"])))
+  expect broken_rule("bo", state => state.force_proposal("new", ["city"])) is none
+  expect broken_rule("bo", state => state.force_proposal("new", ["surname"]))
     == "a new index isn't covered by another"
 }
 
@@ -192,4 +193,50 @@ test "a decision is recorded once, as it was made, and earlier ones are kept" {
 test "an index follows its proposal" {
   expect broken_rule("ann", state => state.set_status(each(Status.approved, :rejected)))
     == "an index follows its proposal"
+}
+
+// Changes one of the things that an index was proposed with.
+fn State.rewrite_index(edit self, id: Str) {
+  expect @indexes.update(id, index => match each(0..4) {
+    0 => index.columns = ["height"]
+    1 => index.columns = index.columns.map<ColumnName>(name => name.upper_ascii())
+    2 => index.size_bytes = 59
+    else => index.table = "orders"
+  })
+}
+
+test "a new index is the one that its proposal asks for" {
+  expect broken_rule("bo", state => {
+    state.force_proposal("new", ["age"])
+    state.rewrite_index("new")
+  }) == "an index follows its proposal"
+}
+
+test "an index keeps its table, its columns and its size" {
+  expect broken_rule("ann", state => state.rewrite_index("wide"))
+    == "an index keeps its table, its columns and its size"
+}
+
+fn built_state() -> State {
+  var state = approved_state()
+  state.force_finish()
+  state
+}
+
+const has_proposal_rule = "an index changes only with its proposal"
+
+test "not even the owner can add, move or remove an index without its proposal" {
+  expect broken_rule("ann", state => state.indexes.insert("new", index_on(["age"])))
+    == has_proposal_rule
+  expect broken_rule("ann", state => state.indexes.remove("wide")) == has_proposal_rule
+  expect broken_rule_from(built_state(), "ann", state => {
+    state.set_stage(each(Stage.approved, :drop_proposed, :drop_approved))
+  }) == has_proposal_rule
+}
+
+test "a proposal for one index doesn't excuse a change to another" {
+  expect broken_rule_from(built_state(), "bo", state => {
+    state.force_proposal("new", ["age"])
+    state.set_stage(:drop_proposed)
+  }) == has_proposal_rule
 }
