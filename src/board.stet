@@ -1,7 +1,7 @@
 // What developers and owners do, as changes to a State. Nothing here knows about HTTP.
 import server/saved_state { Tx }
 import ./columns { begins_with, Columns, match_start_of }
-import ./lifecycle { Action, Stage, stage_for, Status }
+import ./lifecycle { Action, Kind, Stage, stage_for, Status }
 import ./state { Ask, Decision, developer_role, Index, IndexSize, Proposal, State }
 
 pub type Refusal =
@@ -68,6 +68,30 @@ fn quota_refusal(state: State, table: Str, proposer: Str) -> Refusal? {
   if pending >= max_pending_per_developer { :too_many_pending } else { none }
 }
 
+// Whether a change added one pending proposal, by its caller, that asks this of an index. It has to
+// leave everything else alone, apart from that index.
+spec fn is_new_proposal(
+  before: State,
+  after: State,
+  tx: Tx,
+  id: Str,
+  kind: Kind,
+  index_id: Str,
+  index: Index,
+) -> Bool {
+  before.proposals.row(id) is none
+    and after.proposals.row(id) is some(Proposal { ask, status: :pending, decisions: [] })
+    and (ask.kind == kind and ask.index_id == index_id)
+    and (ask.table == index.table
+      and ask.columns == index.columns
+      and ask.size_bytes == index.size_bytes)
+    and (ask.proposer == tx.user_id and ask.at == tx.now)
+    and after.proposals.differs_only_at(before.proposals, id)
+    and after.indexes.differs_only_at(before.indexes, index_id)
+    and identical(after.tables, before.tables)
+    and identical(after.developers, before.developers)
+}
+
 // Returns the proposal's id, which is also the new index's.
 pub fn propose_index(
   edit state: State,
@@ -83,6 +107,15 @@ pub fn propose_index(
       and quota_refusal(old state, table, tx.user_id) is none)
 
   claim if fails Refusal.covered(other) { is_covered_by(old state, other, table, columns) }
+
+  claim if succeeds {
+    (old state).indexes.row(result) is none
+      and state.indexes.row(result) is some(index)
+      and index == Index { table, columns, size_bytes, stage: :proposed }
+      and is_new_proposal(old state, state, tx, result, :create, result, index)
+  }
+
+  claim if fails { identical(state, old state) }
 
   // The same index can't be asked for twice in a row.
   claim if succeeds { is_covered_by(state, result, table, columns) }
@@ -111,6 +144,16 @@ pub fn propose_index(
 // Returns the proposal's id. Only a built index can be dropped, so an index never has two open
 // proposals.
 pub fn propose_drop(edit state: State, edit tx: Tx, index_id: Str) -> Text {
+  claim succeeds
+    == (tx.role == developer_role and (old state).indexes.row(index_id)?.stage == Stage.built)
+
+  claim if succeeds and (old state).indexes.row(index_id) is some(index) {
+    state.indexes.row(index_id) == Index { ..index, stage: :drop_proposed }
+      and is_new_proposal(old state, state, tx, result, :drop, index_id, index)
+  }
+
+  claim if fails { identical(state, old state) }
+
   if tx.role != developer_role { fail Refusal.not_a_developer }
   Index { table, columns, size_bytes, stage } =
     state.indexes.get(index_id) else fail Refusal.no_such_index

@@ -232,11 +232,43 @@ pub State is saved_state.Stored {
 
     kept_has_proposal = tx.keeps_rule("an index changes only with its proposal", has_proposal)
     proved require kept_has_proposal
+
+    starts_right = proposals.all_changes(before.proposals, (id, was, now) => {
+      (none, some(Proposal { ask, .. })) = (was, now) else return true
+      stage = before.indexes.get(ask.index_id)?.stage
+      match ask.kind {
+        :create => ask.index_id == id and stage is none and tables.has(ask.table)
+        :drop => stage is some(:built)
+      }
+    })
+
+    kept_starts_right = tx.keeps_rule(
+      "a proposal is for a new index on a registered table, or to drop a built one",
+      starts_right,
+    )
+    proved require kept_starts_right
+
+    // With the rule above, this keeps an index from having two open proposals.
+    one_at_a_time = proposals.all_changes(before.proposals, (id, _, now) => {
+      proposal = now else return true
+      not after.has_changed_proposal_for(proposal.ask.index_id, before, other_than: id)
+    })
+
+    kept_one_at_a_time = tx.keeps_rule("an index has one proposal at a time", one_at_a_time)
+    proved require kept_one_at_a_time
   }
 }
 
-fn State.has_changed_proposal_for(self, index_id: Str, before: State) -> Bool {
-  not @proposals.all_changes(before.proposals, (_, _, now) => now?.ask.index_id != index_id)
+fn State.has_changed_proposal_for(
+  self,
+  index_id: Str,
+  before: State,
+  other_than: Text? = none,
+) -> Bool {
+  not @proposals.all_changes(
+    before.proposals,
+    (id, _, now) => other_than == id or now?.ask.index_id != index_id,
+  )
 }
 
 fn State.is_owner(self, user: Str, table: Str) -> Bool { @tables.get(table)?.owner == user }

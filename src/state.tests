@@ -240,3 +240,48 @@ test "a proposal for one index doesn't excuse a change to another" {
     state.set_stage(:drop_proposed)
   }) == has_proposal_rule
 }
+
+// Adds a proposal to drop the sample's index, as Bo would.
+fn State.force_drop(edit self, id: Str) {
+  var proposal = proposal_for("wide", "bo")
+  proposal.ask.kind = :drop
+  @proposals.insert(id, proposal)
+  @set_stage(:drop_proposed)
+}
+
+fn dropping_state() -> State {
+  var state = built_state()
+  state.force_drop("drop")
+  state
+}
+
+const starts_right_rule =
+  "a proposal is for a new index on a registered table, or to drop a built one"
+
+test "a proposal for a new index has that index's id, and a registered table" {
+  expect broken_rule("bo", state => state.proposals.insert("again", proposal_for("wide", "bo")))
+    == starts_right_rule
+  expect broken_rule("bo", state => {
+    state.force_proposal("new", ["age"])
+    state.edit_proposal("new", it => { it.ask.table = "orders" })
+    expect state.indexes.update("new", index => { index.table = "orders" })
+  }) == starts_right_rule
+
+  expect broken_rule("bo", state => {
+    state.force_proposal("new", ["age"])
+    state.proposals.insert("other", state.proposals.get("new") else panic("it was just added"))
+    state.proposals.remove("new")
+  }) == starts_right_rule
+}
+
+test "an index that's already being dropped can't get a second proposal" {
+  expect broken_rule_from(built_state(), "bo", state => state.force_drop("drop")) is none
+  expect broken_rule_from(dropping_state(), "bo", state => state.force_drop("again"))
+    == starts_right_rule
+}
+
+test "one change can't make two proposals for an index" {
+  expect broken_rule_from(built_state(), "bo", state => {
+    for id in ["drop", "again"] { state.force_drop(id) }
+  }) == "an index has one proposal at a time"
+}
