@@ -4,6 +4,7 @@ import server/saved_state { Tx }
 import server/store
 import ./columns { begins_with, Columns }
 import ./lifecycle { Kind, Stage, stage_for, Status }
+import ./soundness { is_sound }
 
 pub const developer_role = 0
 pub const admin_role = 1
@@ -256,6 +257,11 @@ pub State is saved_state.Stored {
 
     kept_one_at_a_time = tx.keeps_rule("an index has one proposal at a time", one_at_a_time)
     proved require kept_one_at_a_time
+
+    // Only the tests that break a rule on purpose skip this, as package.stet makes sure.
+    if not tx.skips_proof {
+      proved require if is_sound(before) { is_sound(after) }
+    }
   }
 }
 

@@ -1,0 +1,74 @@
+// What's true of the stored rows as a whole. `State.rules` proves that every change keeps it true,
+// so it holds of any data that this service has saved. None of this runs.
+import ./state { Index, Proposal, State }
+
+pub spec fn is_sound(state: State) -> Bool {
+  refers_to_real_rows(state)
+    and open_proposals_match(state)
+    and has_one_open_proposal_each(state)
+    and no_index_is_stuck(state)
+}
+
+pub proof fn new_state_is_sound() { claim is_sound(State {}) }
+
+spec fn refers_to_real_rows(state: State) -> Bool {
+  (every name: Text {
+    if state.tables.row(name) is some(table) { state.developers.row(table.owner) is not none }
+  })
+    and (every id: Text {
+      if state.indexes.row(id) is some(index) { state.tables.row(index.table) is not none }
+    })
+    and every id: Text {
+      if state.proposals.row(id) is some(proposal) {
+        state.tables.row(proposal.ask.table) is not none
+      }
+    }
+}
+
+spec fn is_open_for(state: State, id: Str, index_id: Str) -> Bool {
+  state.proposals.row(id) is some(proposal)
+    and proposal.status is :pending | :approved
+    and proposal.ask.index_id == index_id
+}
+
+// This is README.md's table of stages, worded apart from `stage_for`.
+spec fn matches(index: Index, proposal: Proposal) -> Bool {
+  index.table == proposal.ask.table
+    and index.columns == proposal.ask.columns
+    and index.size_bytes == proposal.ask.size_bytes
+    and (proposal.ask.kind, proposal.status, index.stage) is (:create, :pending, :proposed)
+      | (:create, :approved, :approved)
+      | (:drop, :pending, :drop_proposed)
+      | (:drop, :approved, :drop_approved)
+}
+
+// What an owner approves or finishes is the index that the proposal shows them.
+spec fn open_proposals_match(state: State) -> Bool {
+  every id: Text {
+    if state.proposals.row(id) is some(proposal) and proposal.status is :pending | :approved {
+      state.indexes.row(proposal.ask.index_id) is some(index) and matches(index, proposal)
+    }
+  }
+}
+
+spec fn has_one_open_proposal_each(state: State) -> Bool {
+  every id: Text {
+    every other: Text {
+      if state.proposals.row(id) is some(proposal)
+          and is_open_for(state, id, proposal.ask.index_id)
+          and is_open_for(state, other, proposal.ask.index_id) {
+        id == other
+      }
+    }
+  }
+}
+
+// An index that isn't simply built has a proposal by which its owner can move it on. Otherwise it
+// would hold its space, or cover others, for ever.
+spec fn no_index_is_stuck(state: State) -> Bool {
+  every index_id: Text {
+    if state.indexes.row(index_id) is some(index) and index.stage is not :built {
+      any id: Text { is_open_for(state, id, index_id) }
+    }
+  }
+}
