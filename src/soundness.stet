@@ -7,6 +7,7 @@ pub spec fn is_sound(state: State) -> Bool {
     and open_proposals_match(state)
     and has_one_open_proposal_each(state)
     and no_index_is_stuck(state)
+    and space_adds_up(state)
 }
 
 pub proof fn new_state_is_sound() { claim is_sound(State {}) }
@@ -71,4 +72,25 @@ spec fn no_index_is_stuck(state: State) -> Bool {
       any id: Text { is_open_for(state, id, index_id) }
     }
   }
+}
+
+// The space that a table's indexes take, each from its approval until its drop is done.
+pub spec fn space_taken(state: State, name: Str) -> Int {
+  state.indexes.sum(index => if index.table == name and index.stage is not :proposed {
+    index.size_bytes
+  } else {
+    0
+  })
+}
+
+spec fn space_adds_up(state: State) -> Bool {
+  every name: Text {
+    space_taken(state, name) == (state.tables.row(name)?.used_bytes else 0)
+  }
+}
+
+// The spec's promise, which doesn't mention the total that the code keeps.
+pub proof fn indexes_fit_the_budget(state: State, name: Str) {
+  require is_sound(state)
+  claim if state.tables.row(name) is some(table) { space_taken(state, name) <= table.budget_bytes }
 }
