@@ -2,6 +2,7 @@
 import server/saved_state { Tx }
 import ./columns { begins_with, Columns, match_start_of }
 import ./lifecycle { Action, Kind, Stage, stage_for, Status }
+import ./soundness { is_sound }
 import ./state { Ask, Decision, developer_role, Index, IndexSize, Proposal, State }
 
 pub type Refusal =
@@ -205,8 +206,29 @@ pub fn decide(edit state: State, tx: Tx, id: Str, action: Action) {
       == (state.indexes.row(was.ask.index_id) is some(index) and index.stage is not :drop_approved)
   }
 
+  // It gives the status that was asked for, adds that to the record, and changes nothing else.
+  claim if succeeds and (old state).proposals.row(id) is some(was) {
+    state.proposals.row(id) is some(now)
+      and now.ask == was.ask
+      and (action, now.status) is (:approve, :approved)
+        | (:reject, :rejected)
+        | (:cancel, :canceled)
+        | (:finish, :done)
+      and now.decisions
+        == was.decisions + [Decision { status: now.status, by: tx.user_id, at: tx.now }]
+      and state.proposals.differs_only_at((old state).proposals, id)
+      and state.indexes.differs_only_at((old state).indexes, was.ask.index_id)
+      and state.tables.differs_only_at((old state).tables, was.ask.table)
+      and identical(state.developers, (old state).developers)
+  }
+
+  claim if fails { identical(state, old state) }
+
+  // The checks on the stored rows, here and in the helpers, never stop an owner.
+  claim before damaged(_) { not is_sound(old state) }
+
   var proposal = state.proposals.get(id) else fail Refusal.no_such_proposal
-  table = state.tables.get(proposal.ask.table) else panic("a table is never removed")
+  table = state.tables.get(proposal.ask.table) else damaged("a table is never removed")
   if table.owner != tx.user_id { fail Refusal.not_the_owner }
   if proposal.status != action.needs { fail Refusal.wrong_status(proposal.status) }
 
@@ -219,14 +241,14 @@ pub fn decide(edit state: State, tx: Tx, id: Str, action: Action) {
 
 // Returns the index that a pending or approved proposal is about.
 fn index_of(state: State, proposal: Proposal) -> Index {
-  index = state.indexes.get(proposal.ask.index_id) else panic("an open proposal's index exists")
-  if proposal.expected_index() != index { panic("an index agrees with its open proposal") }
+  index = state.indexes.get(proposal.ask.index_id) else damaged("an open proposal's index exists")
+  if proposal.expected_index() != index { damaged("an index agrees with its open proposal") }
   index
 }
 
 // Puts an index in a new stage, or removes it, and charges its table for the difference in space.
 fn move_index(edit state: State, id: Str, index: Index, stage: Stage?) {
-  var table = state.tables.get(index.table) else panic("a table is never removed")
+  var table = state.tables.get(index.table) else damaged("a table is never removed")
   needed_bytes = space_in(stage, index) - space_in(index.stage, index)
   free_bytes = table.budget_bytes - table.used_bytes
   if needed_bytes > free_bytes { fail Refusal.over_budget(needed_bytes, free_bytes) }
@@ -242,3 +264,6 @@ fn move_index(edit state: State, id: Str, index: Index, stage: Stage?) {
 fn space_in(stage: Stage?, index: Index) -> Int {
   if stage?.takes_space == true { index.size_bytes } else { 0 }
 }
+
+// Ends a request that met rows which this service couldn't have saved.
+fn damaged(expected: Literal) -> never { panic(expected) }

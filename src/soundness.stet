@@ -74,13 +74,13 @@ spec fn no_index_is_stuck(state: State) -> Bool {
   }
 }
 
-// The space that a table's indexes take, each from its approval until its drop is done.
-pub spec fn space_taken(state: State, name: Str) -> Int {
-  state.indexes.sum(index => if index.table == name and index.stage is not :proposed {
-    index.size_bytes
-  } else {
-    0
-  })
+// An index takes space from its approval until its drop is done.
+spec fn charge(index: Index, table: Str) -> Int {
+  if index.table == table and index.stage is not :proposed { index.size_bytes } else { 0 }
+}
+
+spec fn space_taken(state: State, name: Str) -> Int {
+  state.indexes.sum(index => charge(index, name))
 }
 
 spec fn space_adds_up(state: State) -> Bool {
@@ -93,4 +93,16 @@ spec fn space_adds_up(state: State) -> Bool {
 pub proof fn indexes_fit_the_budget(state: State, name: Str) {
   require is_sound(state)
   claim if state.tables.row(name) is some(table) { space_taken(state, name) <= table.budget_bytes }
+}
+
+// Giving back an index's space never takes its table's total below zero.
+pub proof fn space_can_be_given_back(state: State, id: Str, name: Str) {
+  require is_sound(state)
+  claim if state.indexes.row(id) is some(index) and state.tables.row(name) is some(table) {
+    charge(index, name) <= table.used_bytes
+  }
+
+  rows = state.indexes.contents()
+  prove space_taken(state, name) == rows.entry_list().sum(entry => charge(entry.value, name))
+  prove state.indexes.row(id) == rows.get(id)
 }
