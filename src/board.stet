@@ -1,9 +1,11 @@
 // What developers and owners do, as changes to a State. Nothing here knows about HTTP.
 import server/saved_state { Tx }
-import ./columns { begins_with, Columns, match_start_of }
+import ./columns { begins_with, Columns }
 import ./lifecycle { Action, Kind, Stage, stage_for, Status }
 import ./soundness { is_sound }
-import ./state { Ask, Decision, developer_role, Index, IndexSize, Proposal, State }
+import ./state {
+  Ask, Decision, developer_role, Index, IndexSize, is_covered, is_covered_by, Proposal, State,
+}
 
 pub type Refusal =
   | not_a_developer
@@ -20,25 +22,24 @@ pub type Refusal =
 
 // ## Cover
 
-// The spec's rule, worded apart from the code that applies it.
-spec fn covers(index: Index, table: Str, wanted: Columns) -> Bool {
-  index.table == table
-    and index.stage is not :drop_approved
-    and match_start_of(wanted, index.columns)
-}
-
-spec fn is_covered_by(state: State, id: Str, table: Str, wanted: Columns) -> Bool {
-  state.indexes.row(id) is some(index) and covers(index, table, wanted)
-}
-
-spec fn is_covered(state: State, table: Str, wanted: Columns) -> Bool {
-  any id: Text { is_covered_by(state, id, table, wanted) }
+// Ids sort by age, as `Tx.new_id` promises.
+spec fn is_oldest_cover(
+  state: State,
+  found: Str,
+  table: Str,
+  wanted: Columns,
+  own_id: Text?,
+) -> Bool {
+  every id: Text {
+    own_id == id or not is_covered_by(state, id, table, wanted) or found <= id
+  }
 }
 
 // Returns the id of the oldest index on the table that covers these columns. If they're those of
 // an index that exists, pass its id as `own_id`, so that it doesn't cover itself.
 pub fn find_cover(state: State, table: Str, wanted: Columns, own_id: Text? = none) -> Text? {
   claim if result is some(id) { own_id != id and is_covered_by(state, id, table, wanted) }
+  claim if result is some(id) { is_oldest_cover(state, id, table, wanted, own_id) }
   claim if result is none {
     every id: Text { own_id == id or not is_covered_by(state, id, table, wanted) }
   }
@@ -108,6 +109,14 @@ pub fn propose_index(
       and quota_refusal(old state, table, tx.user_id) is none)
 
   claim if fails Refusal.covered(other) { is_covered_by(old state, other, table, columns) }
+  claim if fails Refusal.covered(other) { is_oldest_cover(old state, other, table, columns, none) }
+
+  // No quota hides that answer.
+  claim if tx.role == developer_role
+      and (old state).tables.has(table)
+      and is_covered(old state, table, columns) {
+    fails Refusal.covered(_)
+  }
 
   claim if succeeds {
     (old state).indexes.row(result) is none

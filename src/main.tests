@@ -205,6 +205,17 @@ test "surname and city covers surname on the same table, and the refusal names i
   })
 }
 
+test "the refusal names the oldest cover, even if the clock went back before a restart" {
+  with_board((_, bo) => {
+    oldest = proposed(bo, ["surname", "town"], 10)
+    kill()
+    scenarios.move_clock(-48h)
+    start([])
+    for column in ["age", "city", "zone"] { _ = proposed(bo, ["surname", column], 10) }
+    expect is_covered_by(propose(bo, ["surname"], 10), oldest)
+  })
+}
+
 test "of two equal proposals that arrive together, one covers the other" {
   with_board((ann, bo) => {
     clients = [ann, bo]

@@ -2,7 +2,7 @@
 import error
 import server/saved_state { Tx }
 import server/store
-import ./columns { begins_with, Columns }
+import ./columns { begins_with, Columns, match_start_of }
 import ./lifecycle { Kind, Stage, stage_for, Status }
 import ./soundness { is_sound }
 
@@ -141,8 +141,15 @@ pub State is saved_state.Stored {
     kept_owner_exists = tx.keeps_rule("a table's owner is a registered developer", owner_exists)
     proved require kept_owner_exists
 
-    not_covered = indexes.all_changes(before.indexes, (_, was, now) => {
-      was is not none or not (now is some(index) and before.has_cover_for(index))
+    not_covered = indexes.all_changes(before.indexes, (id, was, now) => {
+      (none, some(index)) = (was, now) else return true
+
+      // The second test is for a change that adds or restores the covering index as well.
+      not before.has_cover_for(index)
+        and indexes.all_changes(
+          before.indexes,
+          (other_id, _, other) => other_id == id or other?.covers(index) != true,
+        )
     })
 
     kept_not_covered = tx.keeps_rule("a new index isn't covered by another", not_covered)
@@ -279,12 +286,34 @@ fn State.has_changed_proposal_for(
 
 fn State.is_owner(self, user: Str, table: Str) -> Bool { @tables.get(table)?.owner == user }
 
+// ## Cover
+
+// The spec's rule, worded apart from the code that applies it.
+spec fn covers(index: Index, table: Str, wanted: Columns) -> Bool {
+  index.table == table
+    and index.stage is not :drop_approved
+    and match_start_of(wanted, index.columns)
+}
+
+pub spec fn is_covered_by(state: State, id: Str, table: Str, wanted: Columns) -> Bool {
+  state.indexes.row(id) is some(index) and covers(index, table, wanted)
+}
+
+pub spec fn is_covered(state: State, table: Str, wanted: Columns) -> Bool {
+  any id: Text { is_covered_by(state, id, table, wanted) }
+}
+
+fn Index.covers(self, other: Index) -> Bool {
+  claim result == covers(self, other.table, other.columns)
+
+  @table == other.table and @stage is not :drop_approved and begins_with(@columns, other.columns)
+}
+
 fn State.has_cover_for(self, index: Index) -> Bool {
+  claim result == is_covered(self, index.table, index.columns)
+
   for row in @indexes.all_with_key(it => it.table, index.table) {
-    other = row.value()
-    if other.stage is not :drop_approved and begins_with(other.columns, index.columns) {
-      return true
-    }
+    if row.value().covers(index) { return true }
   }
 
   false

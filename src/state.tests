@@ -89,6 +89,13 @@ test "a new index isn't covered by another" {
     == "a new index isn't covered by another"
 }
 
+test "one change can't add an index along with one that covers it" {
+  expect broken_rule("bo", state => {
+    state.force_proposal("first", ["age", "height"])
+    state.force_proposal("second", each<Columns>(["age"], ["age", "height"]))
+  }) == "a new index isn't covered by another"
+}
+
 test "a proposal is made by the developer that it names" {
   (user, proposer) = each(("bo", "ann"), ("admin", "admin"))
   expect broken_rule(user, state => state.proposals.insert("new", proposal_for("wide", proposer)))
