@@ -4,7 +4,8 @@ import ./columns { begins_with, Columns }
 import ./lifecycle { Action, Kind, Stage, stage_for, Status }
 import ./soundness { is_sound }
 import ./state {
-  Ask, Decision, developer_role, Index, IndexSize, is_covered, is_covered_by, Proposal, State,
+  Ask, Decision, developer_role, Index, IndexSize, is_covered, is_covered_by, max_indexes_per_table,
+  max_pending_per_developer, Proposal, State,
 }
 
 pub type Refusal =
@@ -56,10 +57,27 @@ pub fn find_cover(state: State, table: Str, wanted: Columns, own_id: Text? = non
 
 // ## Proposing
 
-// Each proposal is compared with all of its table's indexes, so their number is limited. The second
-// limit keeps one developer from taking all of those places.
-pub const max_indexes_per_table = 1_000
-pub const max_pending_per_developer = 100
+spec fn is_full(state: State, table: Str) -> Bool {
+  state.indexes.rows_with(it => it.table, table).size() >= 1_000
+}
+
+spec fn has_too_many_pending(state: State, table: Str, proposer: Str) -> Bool {
+  state.proposals.rows_with(it => it.pending_indexes, (table, proposer)).size() >= 100
+}
+
+// No row counts toward a quota that NOTES.md doesn't say it should.
+pub proof fn quotas_count_no_other_rows(state: State, id: Text, table: Text, proposer: Text) {
+  claim if state.indexes.rows_with(it => it.table, table).has(id) {
+    state.indexes.row(id)?.table == table
+  }
+
+  claim if state.proposals.rows_with(it => it.pending_indexes, (table, proposer)).has(id) {
+    state.proposals.row(id) is some(Proposal { ask, status: :pending, .. })
+      and ask.kind is :create
+      and ask.table == table
+      and ask.proposer == proposer
+  }
+}
 
 fn quota_refusal(state: State, table: Str, proposer: Str) -> Refusal? {
   if state.indexes.count_by(it => it.table, table) >= max_indexes_per_table {
@@ -106,7 +124,8 @@ pub fn propose_index(
     == (tx.role == developer_role
       and (old state).tables.has(table)
       and not is_covered(old state, table, columns)
-      and quota_refusal(old state, table, tx.user_id) is none)
+      and not is_full(old state, table)
+      and not has_too_many_pending(old state, table, tx.user_id))
 
   claim if fails Refusal.covered(other) { is_covered_by(old state, other, table, columns) }
   claim if fails Refusal.covered(other) { is_oldest_cover(old state, other, table, columns, none) }

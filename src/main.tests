@@ -216,6 +216,23 @@ test "the refusal names the oldest cover, even if the clock went back before a r
   })
 }
 
+test "a quota's refusal says which it was, and a covered proposal still gets its cover" {
+  set_time_limit(120s)
+  with_board((ann, bo) => {
+    first = proposed(bo, ["first"], 1)
+    for number in 1..100 { _ = proposed(bo, ["c{number}"], 1) }
+    expect is_conflict(propose(bo, ["extra"], 1), "too_many_pending")
+
+    for team in 1..10 {
+      client = developer("developer{team}")
+      for number in 0..100 { _ = proposed(client, ["c{team}_{number}"], 1) }
+    }
+
+    expect is_conflict(propose(ann, ["extra"], 1), "table_is_full")
+    expect is_covered_by(propose(bo, ["first"], 1), first)
+  })
+}
+
 test "of two equal proposals that arrive together, one covers the other" {
   with_board((ann, bo) => {
     clients = [ann, bo]

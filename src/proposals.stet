@@ -8,7 +8,10 @@ import ./board { Refusal }
 import ./columns { Columns }
 import ./lifecycle { Action, Kind, Stage, Status }
 import ./paging { Listing, PageSize, PageWanted }
-import ./state { database, IndexSize, Name, Proposal, State, wildcard }
+import ./state {
+  database, IndexSize, max_indexes_per_table, max_pending_per_developer, Name, Proposal, State,
+  wildcard,
+}
 import ./tables
 
 pub fn add_routes(edit router: http.Router<Text>) {
@@ -97,11 +100,11 @@ fn refuse(state: State, refusal: Refusal) -> Response {
       error.forbidden("Only a developer can make a proposal.", code: "not_a_developer")
     :no_such_table => error.not_found("There is no such table.")
     :table_is_full => error.conflict(
-      "A table can have {board.max_indexes_per_table} indexes, counting proposed ones.",
+      "A table can have {max_indexes_per_table} indexes, counting proposed ones.",
       code: "table_is_full",
     )
     :too_many_pending => error.conflict(
-      "You can have {board.max_pending_per_developer} indexes pending on one table.",
+      "You can have {max_pending_per_developer} indexes pending on one table.",
       code: "too_many_pending",
     )
     :no_such_index => error.not_found("There is no such index.")

@@ -94,6 +94,11 @@ pub ProposalKeys is store.Indexes<Text, Proposal> {
   }
 }
 
+// Each proposal is compared with all of its table's indexes, so their number is limited. The second
+// limit keeps one developer from taking all of those places.
+pub const max_indexes_per_table = 1_000
+pub const max_pending_per_developer = 100
+
 pub type State {
   pub developers: store.Table<Text, Developer, store.InMemory, DeveloperKeys> = store.Table(),
   pub tables: store.Table<Text, Table> = store.Table(),  // by name
@@ -264,6 +269,21 @@ pub State is saved_state.Stored {
 
     kept_one_at_a_time = tx.keeps_rule("an index has one proposal at a time", one_at_a_time)
     proved require kept_one_at_a_time
+
+    within_quotas = indexes.all_new_values(
+      before.indexes,
+      index => index.table,
+      table => indexes.count_by(it => it.table, table) <= max_indexes_per_table,
+    )
+      and proposals.all_changes(before.proposals, (_, was, now) => {
+        (none, some(Proposal { ask, .. })) = (was, now) else return true
+        ask.kind is :drop
+          or proposals.count_by(it => it.pending_indexes, (ask.table, ask.proposer))
+            <= max_pending_per_developer
+      })
+
+    kept_within_quotas = tx.keeps_rule("a new index is within the quotas", within_quotas)
+    proved require kept_within_quotas
 
     // Only the tests that break a rule on purpose skip this, as package.stet makes sure.
     if not tx.skips_proof {

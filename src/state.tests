@@ -292,3 +292,23 @@ test "one change can't make two proposals for an index" {
     for id in ["drop", "again"] { state.force_drop(id) }
   }) == "an index has one proposal at a time"
 }
+
+test "a developer's 101st pending index is over the quota" {
+  var state = sample_state()
+  for number in 1..99 { state.force_proposal("{number}", ["c{number}"]) }
+  expect broken_rule_from(state, "bo", it => it.force_proposal("last", ["last"])) is none
+
+  state.force_proposal("last", ["last"])
+  expect broken_rule_from(state, "bo", it => it.force_proposal("extra", ["extra"]))
+    == "a new index is within the quotas"
+}
+
+test "a table's 1,001st index is over the quota" {
+  var state = sample_state()
+  for number in 1..999 { state.indexes.insert("{number}", index_on(["c{number}"])) }
+  expect broken_rule_from(state, "bo", it => it.force_proposal("last", ["last"])) is none
+
+  state.force_proposal("last", ["last"])
+  expect broken_rule_from(state, "bo", it => it.force_proposal("extra", ["extra"]))
+    == "a new index is within the quotas"
+}
