@@ -10,6 +10,7 @@ import server/config
 import server/http
 import server/saved_state
 import ./developers
+import ./privacy
 import ./proposals
 import ./state { admin_role, database, developer_role }
 import ./tables

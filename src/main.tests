@@ -3,6 +3,7 @@ import json
 import tasks
 import server/access_test { Customer }
 import server/request_search
+import server/two_worlds
 import server/scenarios {
   Reply, TestClient, anonymous, as_user, count_writes_containing, kill, start, wait,
 }
@@ -542,4 +543,21 @@ test "each route refuses those who may not use it" {
 
 test "no sequence of requests breaks a rule or causes a panic" (seed: request_search.Seed) {
   request_search.run(with_server, seed, set_up_team)
+}
+
+test "only the administrator can tell that someone else's token was revoked" {
+  set_time_limit(5m)
+  two_worlds.run(with_server, worlds => {
+    (ann, bo) = (developer("ann"), developer("bo"))
+    expect register_table(admin(), "people", "ann", 100).status() == 201
+    expect register_table(admin(), "orders", "bo", 100).status() == 201
+    _ = built(ann, ["city"], 10)
+    _ = proposed(ann, ["age"], 10)
+    expect propose(ann, ["day"], 10, table: "orders").status() == 201
+    _ = worlds.secretly(
+      owner: admin(),
+      outsiders: [bo, anonymous()],
+      () => admin().delete("/developers/ann/token"),
+    )
+  })
 }

@@ -28,7 +28,13 @@ pub fn add_routes(edit router: http.Router<Text>) {
 
 // ## Replies
 
-data IndexView is Json { id: Text, table: Text, columns: Columns, size_bytes: Int, stage: Stage }
+pub data IndexView is Json {
+  id: Text,
+  table: Text,
+  columns: Columns,
+  size_bytes: Int,
+  stage: Stage,
+}
 
 fn index_view(state: State, id: Str) -> IndexView {
   index = state.indexes.get(id) else panic("the id came from this state")
@@ -41,9 +47,9 @@ fn index_view(state: State, id: Str) -> IndexView {
   }
 }
 
-data DecisionView is Json { status: Status, by: Text, at: Moment }
+pub data DecisionView is Json { status: Status, by: Text, at: Moment }
 
-data ProposalView is Json {
+pub data ProposalView is Json {
   id: Text,
   kind: Kind,
   table: Text,
@@ -57,7 +63,7 @@ data ProposalView is Json {
   covered_by: IndexView?,
 }
 
-fn proposal_view(state: State, id: Str) -> ProposalView {
+pub fn proposal_view(state: State, id: Str) -> ProposalView {
   Proposal { ask, status, decisions } =
     state.proposals.get(id) else fail error.not_found("There is no such proposal.")
 
@@ -184,14 +190,16 @@ fn list_indexes(
   name: Name,
   wanted: PageWanted,
 ) -> Listing<IndexView> {
-  database.read(request, state => {
-    _ = tables.find(state, name)
-    rows = state.indexes.all_with_key(it => it.table, name)
-    paging.listing(rows.page(wanted.from, wanted.limit, (id, _) => index_view(state, id)))
-  })
+  database.read(request, state => index_page(state, name, wanted))
 }
 
-data ProposalsWanted is http.Query {
+pub fn index_page(state: State, table: Str, wanted: PageWanted) -> Listing<IndexView> {
+  _ = tables.find(state, table)
+  rows = state.indexes.all_with_key(it => it.table, table)
+  paging.listing(rows.page(wanted.from, wanted.limit, (id, _) => index_view(state, id)))
+}
+
+pub data ProposalsWanted is http.Query {
   table: Name?,
   status: Status?,
   from: Text = "",
@@ -199,12 +207,14 @@ data ProposalsWanted is http.Query {
 }
 
 fn list(_: SignedIn<Text>, request: Request, wanted: ProposalsWanted) -> Listing<ProposalView> {
-  database.read(request, state => {
-    if wanted.table is some(name) { _ = tables.find(state, name) }
-    key: (Text, Text) = (wanted.table else wildcard, wanted.status?.name else wildcard)
-    rows = state.proposals.all_with_key(it => it.table_and_status, key)
-    paging.listing(rows.page(wanted.from, wanted.limit, (id, _) => proposal_view(state, id)))
-  })
+  database.read(request, state => proposal_page(state, wanted))
+}
+
+pub fn proposal_page(state: State, wanted: ProposalsWanted) -> Listing<ProposalView> {
+  if wanted.table is some(name) { _ = tables.find(state, name) }
+  key: (Text, Text) = (wanted.table else wildcard, wanted.status?.name else wildcard)
+  rows = state.proposals.all_with_key(it => it.table_and_status, key)
+  paging.listing(rows.page(wanted.from, wanted.limit, (id, _) => proposal_view(state, id)))
 }
 
 fn show(_: SignedIn<Text>, request: Request, id: Str) -> ProposalView {

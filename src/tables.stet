@@ -13,7 +13,7 @@ pub fn add_routes(edit router: http.Router<Text>) {
   router.read("GET /tables/:name", show)
 }
 
-data TableView is Json { name: Text, owner: Text, budget_bytes: Int, used_bytes: Int }
+pub data TableView is Json { name: Text, owner: Text, budget_bytes: Int, used_bytes: Int }
 
 fn view(name: Str, table: Table) -> TableView {
   TableView {
@@ -70,11 +70,15 @@ fn change_terms(
 }
 
 fn list(_: SignedIn<Text>, request: Request, wanted: PageWanted) -> Listing<TableView> {
-  database.read(request, state => {
-    paging.listing(
-      state.tables.all().page(wanted.from, wanted.limit, (name, table) => view(name, table))
-    )
-  })
+  database.read(request, state => table_page(state, wanted))
 }
 
-fn show(_: SignedIn<Text>, name: Name) -> TableView { view(name, find(database.state(), name)) }
+pub fn table_page(state: State, wanted: PageWanted) -> Listing<TableView> {
+  paging.listing(
+    state.tables.all().page(wanted.from, wanted.limit, (name, table) => view(name, table))
+  )
+}
+
+fn show(_: SignedIn<Text>, name: Name) -> TableView { table_view(database.state(), name) }
+
+pub fn table_view(state: State, name: Str) -> TableView { view(name, find(state, name)) }
