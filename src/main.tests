@@ -1,5 +1,5 @@
 // These tests run the real server on a simulated network, disk and clock.
-import json
+import json { Json }
 import tasks
 import server/access_test { Customer }
 import server/request_search
@@ -559,5 +559,217 @@ test "only the administrator can tell that someone else's token was revoked" {
       outsiders: [bo, anonymous()],
       () => admin().delete("/developers/ann/token"),
     )
+  })
+}
+
+// ## The whole server against a plain model
+// The proofs stop at the routes, so this checks what each passes on, and all that it shows. The
+// model is written from README.md, and works everything out afresh from the list of proposals.
+
+data ShownTable is Json { name: Text, owner: Text, budget_bytes: Int, used_bytes: Int = 0 }
+data ShownIndex is Json { id: Text, table: Text, columns: List<Text>, size_bytes: Int, stage: Text }
+data ShownDecision is Json { status: Text, by: Text }
+
+data ShownProposal is Json {
+  id: Text = "",
+  kind: Text,
+  table: Text,
+  index_id: Text = "",
+  columns: List<Text>,
+  size_bytes: Int,
+  proposer: Text,
+  status: Text = "pending",
+  decisions: List<ShownDecision> = [],
+  covered_by: ShownIndex? = none,
+}
+
+data Model { tables: List<ShownTable>, proposals: List<ShownProposal> = [] }
+
+fn Model.indexes(self, table: Str) -> List<ShownIndex> {
+  @proposals.filter(it => it.table == table and it.kind == "create").filter_map(create => {
+    latest = try @proposals.last_where(it => it.index_id == create.id)
+    stage = match (latest.kind[..], latest.status[..]) {
+      ("create", "pending") => "proposed"
+      ("create", "approved") => "approved"
+      ("create", "done") | ("drop", "rejected" | "canceled") => "built"
+      ("drop", "pending") => "drop_proposed"
+      ("drop", "approved") => "drop_approved"
+      _ => return none
+    }
+
+    ShownIndex {
+      id: create.id,
+      table,
+      columns: create.columns,
+      size_bytes: create.size_bytes,
+      stage,
+    }
+  })
+}
+
+fn Model.used(self, table: Str) -> Int {
+  @indexes(table).filter(it => it.stage != "proposed").sum(it => it.size_bytes)
+}
+
+// Each column's name is one letter.
+fn Model.cover(self, asked: ShownProposal) -> ShownIndex? {
+  @indexes(asked.table).first_where(it => {
+    it.id != asked.id
+      and it.stage != "drop_approved"
+      and it.columns.join("").starts_with(asked.columns.join(""))
+  })
+}
+
+fn Model.shown(self, proposal: ShownProposal) -> ShownProposal {
+  is_new_index = proposal.kind == "create" and proposal.status == "pending"
+  ShownProposal { ..proposal, covered_by: if is_new_index { @cover(proposal) } else { none } }
+}
+
+fn Model.expect_agreement(self) {
+  expect json.decode<List<ShownTable>>(admin().get("/tables").json_at("items"))
+    == @tables.map(it => ShownTable { ..it, used_bytes: @used(it.name) })
+  expect json.decode<List<ShownProposal>>(admin().get("/proposals?limit=200").json_at("items"))
+    == @proposals.map(it => @shown(it))
+  for table in @tables {
+    listed = admin().get("/tables/{table.name}/indexes").json_at("items")
+    expect json.decode<List<ShownIndex>>(listed) == @indexes(table.name)
+    expect @used(table.name) <= table.budget_bytes
+  }
+}
+
+fn Model.record(edit self, reply: Reply, take asked: ShownProposal) {
+  expect reply.status() == 201
+  asked.id = reply.text_at("id")
+  if asked.kind == "create" { asked.index_id = asked.id }
+  @proposals.push(asked)
+  expect json.decode<ShownProposal>(reply.body) == asked
+}
+
+fn Model.propose(edit self, client: TestClient, asked: ShownProposal) {
+  reply = propose(client, asked.columns, asked.size_bytes, asked.table)
+  cover = @cover(asked) else return @record(reply, asked)
+  expect is_conflict(reply, "covered")
+    and json.decode<ShownIndex>(reply.json_at("covered_by")) == cover
+}
+
+fn Model.propose_drop(edit self, client: TestClient, user: Str, at: Int) {
+  target = @proposals[at]
+  reply = propose_drop(client, target.index_id)
+  match @indexes(target.table).first_where(it => it.id == target.index_id)?.stage {
+    none => expect reply.status() == 404
+    some(stage) if stage != "built" => expect is_conflict(reply, "not_droppable")
+    some(_) => @record(reply, ShownProposal {
+      ..target,
+      kind: "drop",
+      proposer: user,
+      status: "pending",
+      decisions: [],
+    })
+  }
+}
+
+table Verb | needs: Str | leaves: Str {
+  approve  | "pending"  | "approved"
+  reject   | "pending"  | "rejected"
+  cancel   | "approved" | "canceled"
+  done     | "approved" | "done"
+}
+
+fn Model.table_of(self, at: Int) -> ShownTable {
+  @tables.first_where(it => it.name == @proposals[at].table) else panic("it has both tables")
+}
+
+fn Model.decide(edit self, client: TestClient, user: Str, at: Int, verb: Verb) {
+  (proposal, table) = (@proposals[at], @table_of(at))
+  reply = act(client, proposal.id, verb.name)
+  takes_space = proposal.kind == "create" and verb is :approve
+  if user != table.owner {
+    expect reply.status() == 403
+  } else if proposal.status != verb.needs {
+    expect is_conflict(reply, "wrong_status")
+  } else if takes_space and @used(table.name) + proposal.size_bytes > table.budget_bytes {
+    expect is_conflict(reply, "over_budget")
+  } else {
+    @proposals[at].status = verb.leaves
+    @proposals[at].decisions.push(ShownDecision { status: verb.leaves, by: user })
+    expect reply.status() == 200 and json.decode<ShownProposal>(reply.body) == @proposals[at]
+  }
+}
+
+fn Model.set_terms(edit self, place: Place, owner: Str, budget_bytes: Int) {
+  body = json.object().put("owner", owner).put("budget_bytes", budget_bytes).finish()
+  reply = admin().patch("/tables/{place}", body)
+  if budget_bytes < @used(place.name) {
+    expect is_conflict(reply, "budget_below_use")
+  } else {
+    expect reply.status() == 200
+    @tables[Int(place)] = ShownTable { name: place.name, owner, budget_bytes }
+  }
+}
+
+type Person = ann | bo
+type Place = orders | people
+type Shape = a | b | ab | ba | abc
+
+// A number picks a proposal, counting back from the latest.
+type Step =
+  | propose(Person, Place, Shape, is_large: Bool)
+  | drop(Person, u8)
+  | decide(Person, u8, Verb)
+  | carry_out(u8)
+  | set_terms(Place, Person, is_large: Bool)
+  | lose_power
+
+type Steps = List<Step> where it.size <= 30
+
+fn Model.pick(self, number: u8) -> Int { @proposals.size - 1 - Int(number) % @proposals.size }
+
+fn Model.take_step(edit self, clients: [TestClient], step: Step) {
+  match step {
+    :propose(person, place, shape, is_large) => @propose(clients[Int(person)], ShownProposal {
+      kind: "create",
+      table: place.name,
+      columns: shape.name.char_list().map(letter => "{letter}"),
+      size_bytes: if is_large { 60 } else { 40 },
+      proposer: person.name,
+    })
+    :drop(person, number) => @propose_drop(clients[Int(person)], person.name, @pick(number))
+    :decide(person, number, verb) => @decide(clients[Int(person)], person.name, @pick(number), verb)
+    :carry_out(number) => for verb in [Verb.approve, :done] {
+      owner = Person.from_name(@table_of(@pick(number)).owner) else panic("an owner is a Person")
+      @decide(clients[Int(owner)], owner.name, @pick(number), verb)
+    }
+    :set_terms(place, owner, is_large) =>
+      @set_terms(place, owner.name, if is_large { 100 } else { 40 })
+    :lose_power => {
+      scenarios.power_loss()
+      start([])
+    }
+  }
+}
+
+// This leaves a built index and a pending drop, which random steps would seldom reach.
+const opening: List<Step> = [
+  :propose(:bo, :people, :ab, true),
+  :carry_out(0),
+  :propose(:ann, :orders, :ab, false),
+  :carry_out(0),
+  :drop(:ann, 0),
+]
+
+test "the server agrees with a plain list of proposals, through power losses" (steps: Steps) {
+  with_board((ann, bo) => {
+    expect register_table(admin(), "orders", "bo", 100).status() == 201
+    var model = Model {
+      tables: [
+        ShownTable { name: "orders", owner: "bo", budget_bytes: 100 },
+        ShownTable { name: "people", owner: "ann", budget_bytes: 100 },
+      ],
+    }
+
+    for step in opening + steps {
+      model.take_step([ann, bo], step)
+      model.expect_agreement()
+    }
   })
 }
