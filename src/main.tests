@@ -45,6 +45,17 @@ test "only the administrator registers developers" {
   })
 }
 
+test "the server won't start without an administrator's token of 16 bytes" {
+  (given, problem) = each<(List<Text>, Str)>(
+    ([], "is required"),
+    (["ADMIN_TOKEN=fifteen-letters"], "must have at least 16 bytes"),
+  )
+  scenarios.run(main, autostart: false, settings: given, () => {
+    ended = scenarios.run_command("")
+    expect ended.exit_code == 2 and ended.stderr.contains(problem)
+  })
+}
+
 test "a developer's name is well formed, and stays taken after a crash" {
   with_server(() => {
     for name in ["", "ADMIN_TOKEN", "key:ann", "a/b", "..", "a".repeat(129)] {
@@ -338,6 +349,37 @@ test "an approval and a cut in the budget that arrive together can't both succee
   })
 }
 
+test "of two decisions on one proposal that arrive together, one is recorded" {
+  (earlier, actions) =
+    each<(List<Text>, List<Text>)>(([], ["approve", "reject"]), (["approve"], ["done", "cancel"]))
+  with_board((ann, bo) => {
+    id = proposed(bo, ["a"], 60)
+    for action in earlier { succeeds_in(ann, id, [action]) }
+    replies = simulate(only: [], () => tasks.map_index(2, i => act(ann, id, actions[i])))
+    winner = replies.find_where(reply => reply.status() == 200) else panic("both were refused")
+    expect is_conflict(replies[1 - winner], "wrong_status")
+
+    shown = ann.get("/proposals/{id}")
+    expect shown.body == replies[winner].body and shown.int_at("decisions.size") == earlier.size + 1
+    expect used_bytes() == if winner == 0 { 60 } else { 0 }
+  })
+}
+
+test "an approval that's still arriving when the table changes hands isn't saved" {
+  with_board((ann, bo) => {
+    id = proposed(bo, ["a"], 60)
+    (approval, _) = tasks.all(
+      () => ann.with_slow_body(4s).post("/proposals/{id}/approve", `{"padding":"to send slowly"}`),
+      () => {
+        wait(2s)
+        admin().patch("/tables/people", `{"owner":"bo"}`)
+      },
+    )
+
+    expect approval.status() == 403 and used_bytes() == 0
+  })
+}
+
 test "an approval that's still arriving when its token is revoked isn't saved" {
   with_board((ann, bo) => {
     id = proposed(bo, ["a"], 60)
@@ -502,6 +544,43 @@ test "whatever fails, an acknowledged approval is kept and the budget holds" {
     // A client that got no reply tries again with the same key.
     expect ids.map(id => approve_once(ann, id).status()).sorted() == [200, 200, 409]
     expect used_bytes() == 80
+  })
+}
+
+test "whatever fails, a revocation that was acknowledged is kept" {
+  with_board((ann, _) => {
+    reply = simulate(() => admin().delete("/developers/ann/token"))
+    has_token = admin().get("/developers").json_at("items.0.has_token") == "true"
+    if reply.end is :status(204) { expect not has_token }
+    expect ann.get("/tables").status() == if has_token { 200 } else { 401 }
+  })
+}
+
+test "whatever fails, a proposal and its index are saved together, and once" {
+  with_board((_, bo) => {
+    client = bo.with_header("idempotency-key", "k")
+    reply = simulate(() => propose(client, ["city"], 10))
+    saved = listed_ids("/proposals")
+    expect listed_ids("/tables/people/indexes") == saved
+    if reply.end is :status(201) { expect saved == [reply.text_at("id")] }
+
+    // Trying again mustn't be refused as covered by the first try.
+    id = proposed(client, ["city"], 10)
+    expect listed_ids("/proposals") == [id] and saved.all(it => it == id)
+  })
+}
+
+test "whatever fails, a drop is done, its index removed and its space freed together" {
+  with_board((ann, bo) => {
+    index = built(ann, ["city"], 80)
+    drop = propose_drop(bo, index).text_at("id")
+    succeeds_in(ann, drop, ["approve"])
+    reply = simulate(() => act(ann, drop, "done"))
+
+    status = ann.get("/proposals/{drop}").text_at("status")
+    if reply.end is :status(200) { expect status == "done" }
+    expect (status[..], listed_ids("/tables/people/indexes").size, used_bytes()) is ("done", 0, 0)
+      | ("approved", 1, 80)
   })
 }
 
