@@ -14,11 +14,15 @@
 5. A proposal is decided once, is done only after it's approved, and never changes what it asks for.
 6. Only the administrator registers developers, tables, owners and budgets.
 7. Whatever the service has acknowledged survives a crash.
+8. An index has the table, columns and size that were proposed, and changes only along with a proposal. It has one open proposal, or none if it's simply built.
+9. A proposal records who made it and each decision, and when. That record is only ever added to.
+10. Developers and tables are never removed, and a table's owner is a registered developer.
+11. A token is shown once, to the administrator, and only its hash is saved. No other developer can tell that it was replaced or revoked.
 
 ## Other rules
 - The administrator isn't a developer, and can't propose or decide. They can give a table a new owner, who takes over its open proposals.
 - Everyone who is signed in can read every table, index and proposal.
-- Developers and tables are never removed. Revoking a token leaves that developer's proposals and tables as they are.
+- Revoking a token leaves that developer's proposals and tables as they are.
 - A developer's or a table's name is 1 to 128 of `a-z 0-9 _ - . @ $`, and doesn't begin with a dot.
 - An index has 1 to 32 different columns. A column's name has 1 to 128 characters, none of them control or invisible ones, and no space at either end. It's kept as written, and compared without regard to the case of A to Z.
 - An index covers one with exactly the same columns. If several cover a proposal, the refusal names the oldest.

@@ -62,13 +62,35 @@ NOTES.md has the smaller rules, and the questions that the spec leaves open.
 
 ## How it's checked
 
-**Proved,** taking the store library's word for how it keeps rows:
-- An approval succeeds only if it fits in the table's budget. No route can make a table's `used_bytes` differ from the sum of the indexes that use the budget. A drop frees nothing until it's done.
-- No route can add a covered index. A refusal as covered picks an index that does cover it, and a developer's proposal for a registered table is refused only for cover or a quota.
-- Only a table's owner can change a proposal. A proposal only moves forward, never changes what it asks for, and leaves its index covering or not as the table above says.
-- An owner's decision is refused only if the proposal has the wrong status, or wouldn't fit in the budget.
-- Only the administrator's role can change developers, owners and budgets.
+**Proved of every route,** including any that's added later (`State.rules` in src/state.stet, and src/soundness.stet):
+- The indexes that use a table's budget add up to its `used_bytes`, and fit in that budget.
+- No covered index is added, and none that's over a quota.
+- An index has the table, columns and size that its proposal asked for, and keeps them. It's added, moved or removed only along with a proposal.
+- An index that's simply built has no open proposal. Any other has exactly one, which agrees with it as the table above says.
+- Only a table's owner can change a proposal. A proposal only moves forward, and never changes what it asks for.
+- A proposal records the caller who made it, and the caller who made each decision, with the times. Earlier decisions are kept.
+- Only the administrator's role can change developers, owners and budgets. No developer or table is removed, and each owner is a registered developer.
 
-**Checked as it runs:** those rules about what a route can save are also tested on every change, before it's saved. A table's type refuses any edit that would leave it over its budget, which also backs up the refusal to lower a budget too far. That an index still agrees with its open proposal is checked at each decision, and the proofs rely on that check.
+**Proved of the functions that today's routes call** (src/board.stet and src/privacy.stet):
+- A developer's proposal for a registered table is refused only for cover or a full quota. If it's covered, the refusal picks the covering index with the lowest id, which is the oldest.
+- A proposal to drop is accepted exactly when a developer makes it and the index is built.
+- An owner's decision is refused only if the proposal has the wrong status, or wouldn't fit in the budget. A drop frees nothing until it's done.
+- A proposal or a decision saves what was asked for, and touches only that proposal, its index and, for a decision, its table. One that's refused changes nothing.
+- Replacing or revoking a token makes no difference to what the five GET routes that are open to developers show or refuse. This says nothing of timing.
 
-**Only tested:** sign-in and revoking tokens, who may read, the checks on input, the quotas, when a drop may be proposed, and the JSON of replies and lists. So is the store's part: that requests which arrive together take effect one at a time, and that what was acknowledged survives a crash, a power loss or a full disk. test/run.stet tries the built server on the largest table that the limits allow.
+**Where the proofs stop:**
+- They take the libraries' word for how rows are kept, found and counted, for who the caller is, and that later ids sort after earlier ones.
+- They're about calls that return. A panic would give a 500 and save nothing. It's proved that a decision's checks on the stored rows can't cause one, but not that nothing else can.
+- What's said of the rows as a whole is proved of an empty store, and to be kept by every change. Nothing reads the whole store to confirm it, so it doesn't cover data that was edited by other means.
+- That each route passes the request's own values to those functions, and sends their answer, is only tested.
+
+**Checked as it runs:** each named rule in `State.rules` is also tested on the rows that a change touches, before it's saved. A table's type refuses any edit that would leave it over its budget, and the budget's proof relies on that for a budget that's lowered.
+
+**Only tested:**
+- Sign-in, replacing and revoking tokens, that no token is written to disk, and that a developer's writes reveal nothing of another's token.
+- Who may read, the checks on input, that the administrator's valid requests are accepted, and which error a refusal other than `covered` gets.
+- That no index is missed in counting toward a quota.
+- The JSON of replies and lists, which is compared with a plain model.
+- That requests which arrive together take effect one at a time, and that what was acknowledged survives a crash, a power loss or a full disk.
+
+test/run.stet tries the built server on the largest table that the limits allow.
