@@ -217,6 +217,19 @@ test "surname and city covers surname on the same table, and the refusal names i
   })
 }
 
+test "an invisible character doesn't get a covered index past the board" {
+  with_board((_, bo) => {
+    _ = proposed(bo, ["city"], 10)
+
+    // These are format controls, and symbols, letters and a mark that are drawn as nothing.
+    for hidden in "\u{fff9}\u{13430}\u{2800}\u{fffc}\u{1d159}\u{13441}\u{13442}\u{16fe4}".chars {
+      for name in ["city{hidden}", "ci{hidden}ty", "{hidden}"] {
+        expect propose(bo, [name], 10).status() == 400
+      }
+    }
+  })
+}
+
 test "the refusal names the oldest cover, even if the clock went back before a restart" {
   with_board((_, bo) => {
     oldest = proposed(bo, ["surname", "town"], 10)
