@@ -19,6 +19,23 @@ fn has_repeat(names: [ColumnName]) -> Bool {
   Set.of(names.map(name => name.lower_ascii())).size < names.size
 }
 
+// Unicode files these under symbols, letters or marks, but they're drawn as nothing.
+const blanks = [
+  '\u{2800}',   // braille pattern blank
+  '\u{fffc}',   // object replacement character
+  '\u{13441}',  // Egyptian hieroglyph full blank
+  '\u{13442}',  // Egyptian hieroglyph half blank
+  '\u{16fe4}',  // Khitan small script filler
+  '\u{1d159}',  // musical symbol null notehead
+]
+
+fn is_hidden(char: Char) -> Bool { unicode.category(char) is :format or blanks.has(char) }
+
+// Whether the names are free of the invisible characters that a ColumnName lets through.
+pub fn are_visible(names: [ColumnName]) -> Bool {
+  not names.any(name => name.chars.any(char => is_hidden(char)))
+}
+
 // The spec's words: the columns, in order, match the start of the other index. As in SQL, a name
 // may be written in either case.
 pub spec fn match_start_of(columns: [ColumnName], other: [ColumnName]) -> Bool {

@@ -2,7 +2,7 @@
 import error
 import server/saved_state { Tx }
 import server/store
-import ./columns { begins_with, Columns, match_start_of }
+import ./columns { are_visible, begins_with, Columns, match_start_of }
 import ./lifecycle { Kind, Stage, stage_for, Status }
 import ./soundness { is_sound }
 
@@ -159,6 +159,14 @@ pub State is saved_state.Stored {
 
     kept_not_covered = tx.keeps_rule("a new index isn't covered by another", not_covered)
     proved require kept_not_covered
+
+    names_show = indexes.all_changes(before.indexes, (_, was, now) => {
+      (none, some(index)) = (was, now) else return true
+      are_visible(index.columns)
+    })
+
+    kept_names_show = tx.keeps_rule("a new index's columns have nothing invisible", names_show)
+    proved require kept_names_show
 
     own_proposals = proposals.all_changes(before.proposals, (_, was, now) => {
       was is not none or (now?.ask.proposer == tx.user_id and not is_admin)

@@ -96,6 +96,11 @@ test "one change can't add an index along with one that covers it" {
   }) == "a new index isn't covered by another"
 }
 
+test "a new index's columns have nothing invisible" {
+  expect broken_rule("bo", state => state.force_proposal("new", ["age", "city\u{2800}"]))
+    == "a new index's columns have nothing invisible"
+}
+
 test "a proposal is made by the developer that it names" {
   (user, proposer) = each(("bo", "ann"), ("admin", "admin"))
   expect broken_rule(user, state => state.proposals.insert("new", proposal_for("wide", proposer)))
