@@ -1,6 +1,6 @@
 // What developers and owners do, as changes to a State. Nothing here knows about HTTP.
 import server/saved_state { Tx }
-import ./columns { begins_with, Columns }
+import ./columns { begins_with, Columns, NewColumns }
 import ./lifecycle { Action, Kind, Stage, stage_for, Status }
 import ./soundness { is_sound }
 import ./state {
@@ -117,7 +117,7 @@ pub fn propose_index(
   edit state: State,
   edit tx: Tx,
   table: Str,
-  columns: Columns,
+  columns: NewColumns,
   size_bytes: IndexSize,
 ) -> Text {
   claim succeeds

@@ -19,6 +19,10 @@ fn has_repeat(names: [ColumnName]) -> Bool {
   Set.of(names.map(name => name.lower_ascii())).size < names.size
 }
 
+// What may be proposed. Columns is a stored type, and has to go on accepting whatever was saved, so
+// any stricter rule goes here.
+pub type NewColumns = Columns where are_visible(it), "can't have invisible characters"
+
 // Unicode files these under symbols, letters or marks, but they're drawn as nothing.
 const blanks = [
   '\u{2800}',   // braille pattern blank

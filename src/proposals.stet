@@ -5,7 +5,7 @@ import server/http { Request, Response, SignedIn }
 import server/saved_state { Tx }
 import server/verbs { Verbs }
 import ./board { Refusal }
-import ./columns { Columns }
+import ./columns { Columns, NewColumns }
 import ./lifecycle { Action, Kind, Stage, Status }
 import ./paging { Listing, PageSize, PageWanted }
 import ./state {
@@ -144,7 +144,7 @@ fn save(
   })
 }
 
-data NewIndex is Json { columns: Columns, size_bytes: IndexSize }
+data NewIndex is Json { columns: NewColumns, size_bytes: IndexSize }
 
 fn propose_index(caller: SignedIn<Text>, request: Request, name: Name, new: NewIndex) -> Response {
   save(

@@ -267,6 +267,16 @@ fn dropping_state() -> State {
   state
 }
 
+test "an index that was saved with an invisible character can still be dropped" {
+  columns: Columns = ["city\u{2800}"]
+  var saved = built_state()
+  expect saved.indexes.update("wide", index => { index.columns = columns })
+  expect broken_rule_from(saved, "bo", state => {
+    state.force_drop("drop")
+    state.edit_proposal("drop", it => { it.ask.columns = columns })
+  }) is none
+}
+
 const starts_right_rule =
   "a proposal is for a new index on a registered table, or to drop a built one"
 
