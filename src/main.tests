@@ -297,6 +297,22 @@ test "the owner approves a proposal once, and later marks it done" {
   })
 }
 
+test "a proposal shows when it was made, and when each decision was" {
+  with_board((ann, bo) => {
+    id = proposed(bo, ["city"], 60)
+    for action in ["approve", "done"] {
+      wait(1h)
+      succeeds_in(ann, id, [action])
+    }
+
+    wait(1h)
+    shown = bo.get("/proposals/{id}")
+    expect shown.text_at("proposed_at").starts_with("2027-03-01T09:00:")
+    expect shown.text_at("decisions.0.at").starts_with("2027-03-01T10:00:")
+    expect shown.text_at("decisions.1.at").starts_with("2027-03-01T11:00:")
+  })
+}
+
 test "only the table's present owner decides" {
   with_board((ann, bo) => {
     id = proposed(bo, ["city"], 60)
@@ -522,6 +538,27 @@ test "proposals are listed oldest first, by table and by status" {
     expect listed_ids("/proposals?from={bo.get("/proposals?limit=2").text_at("next")}") == [other]
     expect bo.get("/proposals?status=lost").status() == 400
     expect bo.get("/proposals?table=lost").status() == 404
+  })
+}
+
+test "following `next` reaches each item of a list once, in order" {
+  with_board((_, bo) => {
+    _ = developer("cy")
+    for name in ["orders", "visits"] {
+      expect register_table(admin(), name, "bo", 1).status() == 201
+    }
+
+    for column in ["a", "b", "c"] { _ = proposed(bo, [column], 1) }
+
+    for path in ["/developers", "/tables", "/tables/people/indexes", "/proposals"] {
+      whole = admin().get(path)
+      var from = ""
+      for at in 0..3 {
+        page = admin().get("{path}?limit=1&from={from}")
+        expect page.json_at("items") == "[{whole.json_at("items.{at}")}]"
+        if at < 2 { from = page.text_at("next") } else { expect page.json_at("next") == "null" }
+      }
+    }
   })
 }
 
