@@ -64,7 +64,8 @@ NOTES.md has the smaller rules, and the questions that the spec leaves open.
 
 **Proved of every route,** including any that's added later (`State.rules` in src/state.stet, and src/soundness.stet):
 - The indexes that use a table's budget add up to its `used_bytes`, and fit in that budget.
-- No covered index is added, and none that's over a quota.
+- An index isn't covered or over a quota when it's proposed. It may become covered later, and can still be approved.
+- A new index's columns pass the check for invisible characters. Which characters that catches is only tested.
 - An index has the table, columns and size that its proposal asked for, and keeps them. It's added, moved or removed only along with a proposal.
 - An index that's simply built has no open proposal. Any other has exactly one, which agrees with it as the table above says.
 - Only a table's owner can change a proposal. A proposal only moves forward, and never changes what it asks for.
