@@ -1,14 +1,7 @@
 # Notes
 
 ## Open questions about the spec
-- **Is cover checked again at approval?** It's checked when an index is proposed. If a wider index is proposed afterward, the narrower proposal stays pending and shows `covered_by`, and the owner chooses between them. So a redundant index can be approved, even once the wider one is built. An exact copy can too: approve a drop, propose the same columns, and cancel the drop. The approval's reply doesn't warn of either. The alternative is to refuse such an approval as `covered`.
-- **How long are closed proposals kept?** For ever, and no quota counts them. So an owner who proposes and rejects in a loop can fill the server's memory, and then others' proposals get 507. With 256 MB, that takes about 10,000 of the largest proposals. The alternatives are to expire them, to limit each developer's rate, or to keep them on disk.
-- **Are columns that only look alike the same?** No. Only the case of A to Z is ignored, since databases differ on the rest. So `É` and `é`, an accent typed as one character or two, and a plain or a no-break space all make different columns, and neither covers the other. The alternative is to compare names by their Unicode normal form, without case.
-- **How are the database's existing indexes recorded?** By proposing each, approving it and marking it done, narrowest first. One that's already covered is refused, as an exact copy always is, so its space isn't counted and its drop can't be proposed. The alternative is a route by which the administrator records them.
-- **May a developer withdraw a proposal?** No. One with a wrong size covers its own correction, until the owner rejects it.
-- **May an owner approve their own proposal?** Yes. A table has one owner, so nobody else could.
-- **What if approved work is never carried out?** The owner can cancel it. Otherwise an index that failed to build would hold its space, and cover others, for ever.
-- **Does the service know a table's columns?** No. The spec has the administrator register only tables, owners and budgets, so a misspelled column is for the owner to reject.
+None.
 
 ## Rules that must always hold
 1. A table is never over its budget, even when two approvals arrive together.
@@ -22,18 +15,28 @@
 9. A proposal records who made it and each decision, and when. That record is only ever added to.
 10. Developers and tables are never removed, and a table's owner is a registered developer.
 11. A token is shown once, to the administrator, and only its hash is saved. No other developer can tell that it was replaced or revoked.
+12. No index is approved while another on its table covers it, even when requests arrive together. Cover means what it does in rule 3, and an index never covers itself.
+13. An owner's approval of a pending proposal is refused only for cover or for the budget, and a refusal changes nothing.
 
 ## Other rules
 - The administrator isn't a developer, and can't propose or decide. They can give a table a new owner, who takes over its open proposals.
+- An owner may approve their own proposal, and may cancel approved work.
+- A developer can't withdraw a proposal, and asks the owner to reject it.
+- Closed proposals are kept for ever, since they're the record of who decided what.
+- Existing indexes are recorded by proposing, approving and finishing each in turn, narrowest first. One that's already covered can't be recorded.
+- The service doesn't know a table's columns, so a misspelled one is for the owner to reject.
 - Everyone who is signed in can read every table, index and proposal.
 - Revoking a token leaves that developer's proposals and tables as they are.
 - A developer's or a table's name is 1 to 128 of `a-z 0-9 _ - . @ $`, and doesn't begin with a dot.
-- An index has 1 to 32 different columns. A column's name has 1 to 128 characters, none of them control or invisible ones, and no space at either end. It's kept as written, and compared without regard to the case of A to Z.
+- An index has 1 to 32 different columns. A column's name has 1 to 128 characters, none of them control or invisible ones, and no space at either end. It's kept as written. Only the case of A to Z is ignored when columns are compared.
 - Invisible characters are Unicode's format and default-ignorable ones, and the few blanks that src/columns.stet lists. An index that's already saved with one can still be decided and dropped.
 - An index covers one with exactly the same columns. If several cover a proposal, the refusal names the oldest.
+- Approving a covered index gets 409 `covered`, which names the same index that the pending proposal shows. It stays pending, and can be rejected, or approved once nothing covers it.
+- An approval is checked for its owner, its status, cover and the budget, in that order. So one that's both covered and too large gets `covered`.
+- No other decision is refused for cover. An index that's already approved stays, and can be marked done, whatever covers it.
 - Sizes are whole bytes, up to 10^15. An index has at least 1, and a budget may be 0. An index keeps its estimated size once it's built.
 - An index that wouldn't fit can still be proposed. Its approval is refused, and it stays pending.
 - A budget can't be lowered below what the table uses.
-- Canceling an approved drop makes the index cover again, even if an equal one was proposed meanwhile. That one stays.
+- Canceling an approved drop makes the index cover again, even if an equal one was proposed or approved meanwhile. That one stays, but if it's still pending, it can't be approved while it's covered.
 - A table has at most 1,000 indexes, counting proposed ones, and a developer at most 100 pending on one table.
 - Developers and tables are listed by name, and indexes and proposals oldest first.
