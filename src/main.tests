@@ -573,6 +573,26 @@ test "a pending proposal shows a wider one that came later, and the owner choose
   })
 }
 
+// ## Old data
+
+// A build that didn't check cover at approval saved these files. On Ann's table, (surname, city) is
+// built at 500 bytes, and (surname) was approved after it at 300.
+const redundant_index_data = embed "../test/redundant-index-data/"
+
+test "a redundant index that was already approved stays, and can be marked done" {
+  scenarios.run(main, autostart: false, settings: ["ADMIN_TOKEN={admin_token}"], () => {
+    for (name, bytes) in redundant_index_data { scenarios.write_file("data/{name}", bytes) }
+    start([])
+    ann = with_token("ann", admin().post("/developers/ann/token", "").text_at("token"))
+    expect used_bytes() == 800
+
+    [narrow] = listed_ids("/proposals?status=approved") else panic("one is approved")
+    done = act(ann, narrow, "done")
+    expect done.status() == 200 and done.json_at("columns") == `["surname"]`
+    expect used_bytes() == 800
+  })
+}
+
 // ## Faults and strangers
 
 fn approve_once(owner: TestClient, id: Str) -> Reply {

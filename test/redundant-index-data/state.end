@@ -1,0 +1,2 @@
+
+428040812 3702 12 2 1950
