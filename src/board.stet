@@ -214,6 +214,13 @@ spec fn covers_after(ask: Ask, action: Action) -> Bool {
   }
 }
 
+// Whether the action would approve a new index that another one covers.
+spec fn approves_covered(state: State, ask: Ask, action: Action) -> Bool {
+  (ask.kind, action) is (:create, :approve) and any id: Text {
+    id != ask.index_id and is_covered_by(state, id, ask.table, ask.columns)
+  }
+}
+
 pub fn decide(edit state: State, tx: Tx, id: Str, action: Action) {
   // The stored rules would all hold if every decision were refused, so this says when one isn't.
   claim succeeds
@@ -221,7 +228,22 @@ pub fn decide(edit state: State, tx: Tx, id: Str, action: Action) {
       and (old state).tables.row(was.ask.table) is some(table)
       and table.owner == tx.user_id
       and was.status == (if action is :approve | :reject { Status.pending } else { :approved })
+      and not approves_covered(old state, was.ask, action)
       and table.used_bytes + change_in_space(was.ask, action) <= table.budget_bytes)
+
+  // An owner is told of cover just when there is some, whether or not the index would fit.
+  claim (fails Refusal.covered(_))
+    == ((old state).proposals.row(id) is some(was)
+      and (old state).tables.row(was.ask.table)?.owner == tx.user_id
+      and was.status is :pending
+      and approves_covered(old state, was.ask, action))
+
+  claim if fails Refusal.covered(other) {
+    (old state).proposals.row(id) is some(Proposal { ask, .. })
+      and other != ask.index_id
+      and is_covered_by(old state, other, ask.table, ask.columns)
+      and is_oldest_cover(old state, other, ask.table, ask.columns, ask.index_id)
+  }
 
   claim if succeeds and (old state).proposals.row(id) is some(was) {
     (old state).tables.row(was.ask.table) is some(before)
@@ -261,6 +283,12 @@ pub fn decide(edit state: State, tx: Tx, id: Str, action: Action) {
   if proposal.status != action.needs { fail Refusal.wrong_status(proposal.status) }
 
   index = index_of(state, proposal)
+  if (proposal.ask.kind, action) is (:create, :approve)
+      and find_cover(state, index.table, index.columns, own_id: proposal.ask.index_id)
+        is some(other) {
+    fail Refusal.covered(other)
+  }
+
   move_index(edit state, proposal.ask.index_id, index, stage_for(proposal.ask.kind, action.leaves))
   proposal.status = action.leaves
   proposal.decisions.push(Decision { status: action.leaves, by: tx.user_id, at: tx.now })

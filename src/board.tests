@@ -60,8 +60,9 @@ fn Model.indexes(self, statuses: [Str]) -> List<Request> {
 
 fn Model.used(self) -> Int { @indexes(["approved", "done"]).sum(index => index.size) }
 
-fn Model.cover(self, letters: Str) -> Text? {
+fn Model.cover(self, letters: Str, own_id: Str = "") -> Text? {
   @indexes(["pending", "approved", "done"])
+    .filter(it => it.id != own_id)
     .first_where(it => it.letters.starts_with(letters) and not @has_drop(it, ["approved"]))?.id
 }
 
@@ -116,6 +117,12 @@ fn drop_in_both(edit state: State, edit model: Model, at: Int) {
 fn act_in_both(edit state: State, edit model: Model, at: Int, action: Action) {
   tx = tx_for(state, "ann")
   request = model.requests[at]
+  approves_index = request.drops is none and request.status == "pending" and action is :approve
+  if approves_index and model.cover(request.letters, request.id) is some(cover) {
+    expect decide(edit state, tx, request.id, action) fails e and e == :covered(cover)
+    return
+  }
+
   status = model.status_after(request, action) else {
     expect decide(edit state, tx, request.id, action) fails :wrong_status(_) | :over_budget(_, _)
     return

@@ -112,11 +112,11 @@ fn register_table(client: TestClient, name: Str, owner: Str, budget_bytes: Int) 
   client.post("/tables", body.finish())
 }
 
-// Registers Ann, Bo and the table "people", which Ann owns and which has a budget of 100 bytes.
-fn with_board(scene: fn(TestClient, TestClient)) {
+// Registers Ann, Bo and the table "people", which Ann owns.
+fn with_board(budget_bytes: Int = 100, scene: fn(TestClient, TestClient)) {
   with_server(() => {
     (ann, bo) = (developer("ann"), developer("bo"))
-    expect register_table(admin(), "people", "ann", 100).status() == 201
+    expect register_table(admin(), "people", "ann", budget_bytes).status() == 201
     scene(ann, bo)
   })
 }
@@ -562,14 +562,131 @@ test "following `next` reaches each item of a list once, in order" {
   })
 }
 
-test "a pending proposal shows a wider one that came later, and the owner chooses" {
+test "a pending proposal shows a wider one that came later, which its approval names too" {
   with_board((ann, bo) => {
     narrow = proposed(bo, ["surname"], 10)
     expect not ann.get("/proposals/{narrow}").contains("covered_by")
 
     wide = proposed(bo, ["surname", "city"], 10)
     expect ann.get("/proposals/{narrow}").text_at("covered_by.id") == wide
+    expect act(ann, narrow, "approve").json_at("covered_by")
+      == ann.get("/proposals/{narrow}").json_at("covered_by")
+  })
+}
+
+// ## Cover at approval
+
+fn narrow_and_wide(client: TestClient) -> (Text, Text) {
+  (proposed(client, ["surname"], 300), proposed(client, ["surname", "city"], 500))
+}
+
+test "an index that a built one has come to cover isn't approved, and takes no space" {
+  with_board(budget_bytes: 1_000, (ann, bo) => {
+    (narrow, wide) = narrow_and_wide(bo)
+    succeeds_in(ann, wide, ["approve", "done"])
+    refusal = act(ann, narrow, "approve")
+    expect is_covered_by(refusal, wide) and refusal.text_at("covered_by.stage") == "built"
+    expect refusal.body == propose(bo, ["surname", "city"], 500).body
+
+    shown = ann.get("/proposals/{narrow}")
+    expect shown.text_at("status") == "pending" and shown.int_at("decisions.size") == 0
+    expect used_bytes() == 500
+    succeeds_in(ann, proposed(bo, ["email"], 400), ["approve"])
+    expect used_bytes() == 900
+  })
+}
+
+test "an owner who prefers the narrow index first rejects the wider proposal" {
+  with_board(budget_bytes: 1_000, (ann, bo) => {
+    (narrow, wide) = narrow_and_wide(bo)
+    refusal = approve_once(ann, narrow)
+    expect is_covered_by(refusal, wide) and refusal.text_at("covered_by.stage") == "proposed"
+
+    // The refusal doesn't use up its idempotency key.
+    succeeds_in(ann, wide, ["reject"])
+    expect approve_once(ann, narrow).status() == 200 and used_bytes() == 300
+  })
+}
+
+test "an exact copy is approved only while the original's drop is, which can still be canceled" {
+  with_board(budget_bytes: 1_000, (ann, bo) => {
+    original = proposed(bo, ["email"], 400)
+    succeeds_in(ann, original, ["approve", "done"])
+    first_drop = propose_drop(bo, original).text_at("id")
+    succeeds_in(ann, first_drop, ["approve"])
+    twin = proposed(bo, ["EMAIL"], 400)
+    succeeds_in(ann, first_drop, ["cancel"])
+    expect is_covered_by(act(ann, twin, "approve"), original)
+
+    second_drop = propose_drop(bo, original).text_at("id")
+    expect is_covered_by(act(ann, twin, "approve"), original)
+    succeeds_in(ann, second_drop, ["approve"])
+    succeeds_in(ann, twin, ["approve"])
+
+    succeeds_in(ann, second_drop, ["cancel"])
+    succeeds_in(ann, twin, ["done"])
+    indexes = bo.get("/tables/people/indexes")
+    for at in 0..2 { expect indexes.text_at("items.{at}.stage") == "built" }
+    expect used_bytes() == 800
+  })
+}
+
+test "an approval is refused for its caller, its status, the oldest cover and then the budget" {
+  with_board(budget_bytes: 1_000, (ann, bo) => {
+    narrow = proposed(bo, ["a"], 2_000)
+    (older, newer) = (proposed(bo, ["a", "b"], 100), proposed(bo, ["a", "c"], 100))
+    succeeds_in(ann, newer, ["approve"])
+    expect act(bo, narrow, "approve").status() == 403
+    expect is_covered_by(act(ann, narrow, "approve"), older)
+
+    succeeds_in(ann, older, ["reject"])
+    expect is_covered_by(act(ann, narrow, "approve"), newer)
+    succeeds_in(ann, newer, ["cancel"])
+    expect is_conflict(act(ann, narrow, "approve"), "over_budget")
+    succeeds_in(ann, narrow, ["reject"])
+    expect is_conflict(act(ann, narrow, "approve"), "wrong_status")
+  })
+}
+
+test "a covered proposal can be rejected or canceled, and one that isn't pending says so" {
+  with_board(budget_bytes: 1_000, (ann, bo) => {
+    narrow = proposed(bo, ["surname"], 300)
+    is_approved = each(false, true)
+    if is_approved { succeeds_in(ann, narrow, ["approve"]) }
+    _ = proposed(bo, ["surname", "city"], 500)
+
+    if is_approved {
+      expect is_conflict(act(ann, narrow, "approve"), "wrong_status")
+    }
+
+    succeeds_in(ann, narrow, [if is_approved { "cancel" } else { "reject" }])
+    expect is_conflict(act(ann, narrow, "approve"), "wrong_status") and used_bytes() == 0
+  })
+}
+
+test "a wider index is approved beside a narrower one, which can be finished and dropped" {
+  with_board(budget_bytes: 1_000, (ann, bo) => {
+    narrow = proposed(bo, ["surname"], 300)
     succeeds_in(ann, narrow, ["approve"])
+    wide = proposed(bo, ["surname", "city"], 500)
+    succeeds_in(ann, wide, ["approve"])
+    for id in [narrow, wide] { succeeds_in(ann, id, ["done"]) }
+    expect used_bytes() == 800
+
+    succeeds_in(ann, propose_drop(bo, narrow).text_at("id"), ["approve", "done"])
+    expect used_bytes() == 500
+  })
+}
+
+test "of a narrow and a wide index whose approvals arrive together, only the wide one gets it" {
+  with_board(budget_bytes: 1_000, (ann, bo) => {
+    (narrow, wide) = narrow_and_wide(bo)
+    (refusal, approval) = simulate(
+      only: [],
+      () => tasks.all(() => act(ann, narrow, "approve"), () => act(ann, wide, "approve")),
+    )
+
+    expect approval.status() == 200 and is_covered_by(refusal, wide) and used_bytes() == 500
   })
 }
 
@@ -836,6 +953,9 @@ fn Model.decide(edit self, client: TestClient, user: Str, at: Int, verb: Verb) {
     expect reply.status() == 403
   } else if proposal.status != verb.needs {
     expect is_conflict(reply, "wrong_status")
+  } else if takes_space and @cover(proposal) is some(cover) {
+    expect is_conflict(reply, "covered")
+      and json.decode<ShownIndex>(reply.json_at("covered_by")) == cover
   } else if takes_space and @used(table.name) + proposal.size_bytes > table.budget_bytes {
     expect is_conflict(reply, "over_budget")
   } else {

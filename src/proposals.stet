@@ -67,7 +67,7 @@ pub fn proposal_view(state: State, id: Str) -> ProposalView {
   Proposal { ask, status, decisions } =
     state.proposals.get(id) else fail error.not_found("There is no such proposal.")
 
-  // A wider index may have been proposed since, and the owner should know before approving this.
+  // It may have become covered since it was proposed, and then it can't be approved.
   is_new_index = ask.kind is :create and status is :pending
   cover = if is_new_index {
     board.find_cover(state, ask.table, ask.columns, own_id: id)
