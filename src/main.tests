@@ -690,6 +690,28 @@ test "of a narrow and a wide index whose approvals arrive together, only the wid
   })
 }
 
+test "an approval that arrives along with a cover succeeds only if it's taken first" {
+  with_board(budget_bytes: 1_000, (ann, bo) => {
+    narrow = proposed(bo, ["surname"], 300)
+    (approval, wide) = simulate(
+      only: [],
+      () => tasks.all(
+        () => act(ann, narrow, "approve"),
+        () => propose(bo, ["surname", "city"], 500),
+      ),
+    )
+
+    expect wide.status() == 201
+    if approval.status() == 200 {
+      approved_at = json.decode<Moment>(approval.json_at("decisions.0.at"))
+      expect approved_at <= json.decode<Moment>(wide.json_at("proposed_at"))
+      expect used_bytes() == 300
+    } else {
+      expect is_covered_by(approval, wide.text_at("id")) and used_bytes() == 0
+    }
+  })
+}
+
 // ## Old data
 
 // A build that didn't check cover at approval saved these files. On Ann's table, (surname, city) is

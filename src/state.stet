@@ -160,6 +160,15 @@ pub State is saved_state.Stored {
     kept_not_covered = tx.keeps_rule("a new index isn't covered by another", not_covered)
     proved require kept_not_covered
 
+    approved_uncovered = indexes.all_changes(before.indexes, (id, was, now) => {
+      (some(Index { stage: :proposed, .. }), some(index)) = (was, now) else return true
+      index.stage is :proposed or not after.has_cover_for(index, other_than: id)
+    })
+
+    kept_approved_uncovered =
+      tx.keeps_rule("an index isn't approved while another covers it", approved_uncovered)
+    proved require kept_approved_uncovered
+
     names_show = indexes.all_changes(before.indexes, (_, was, now) => {
       (none, some(index)) = (was, now) else return true
       are_visible(index.columns)
@@ -337,11 +346,13 @@ fn Index.covers(self, other: Index) -> Bool {
   @table == other.table and @stage is not :drop_approved and begins_with(@columns, other.columns)
 }
 
-fn State.has_cover_for(self, index: Index) -> Bool {
-  claim result == is_covered(self, index.table, index.columns)
+fn State.has_cover_for(self, index: Index, other_than: Text? = none) -> Bool {
+  claim result == any id: Text {
+    other_than != id and is_covered_by(self, id, index.table, index.columns)
+  }
 
   for row in @indexes.all_with_key(it => it.table, index.table) {
-    if row.value().covers(index) { return true }
+    if row.value().covers(index) and other_than != row.key() { return true }
   }
 
   false

@@ -134,6 +134,31 @@ test "a table uses the space of its approved and built indexes" {
     == "a table uses the space of its approved and built indexes"
 }
 
+const approved_uncovered_rule = "an index isn't approved while another covers it"
+
+test "an index isn't approved while another covers it" {
+  var state = sample_state()
+  columns = each<Columns>(["SURNAME", "city"], ["surname", "city", "age"])
+  stage = each(Stage.all)
+  state.indexes.insert("other", Index { ..index_on(columns), stage })
+  rule: Text? = if stage is :drop_approved { none } else { approved_uncovered_rule }
+  expect broken_rule_from(state, "ann", it => it.force_approval(60)) == rule
+}
+
+test "an index can be approved beside a narrower one, or an equal one on another table" {
+  var state = sample_state()
+  state.indexes.insert("narrow", index_on(["surname"]))
+  state.indexes.insert("elsewhere", Index { ..index_on(["surname", "city"]), table: "orders" })
+  expect broken_rule_from(state, "ann", it => it.force_approval(60)) is none
+}
+
+test "one change can't approve an index and add one that covers it" {
+  expect broken_rule("ann", state => {
+    state.force_approval(60)
+    state.force_proposal("new", ["surname", "city", "age"])
+  }) == approved_uncovered_rule
+}
+
 test "only a table's owner decides its proposals" {
   rule = "only a table's owner decides its proposals"
   user = each("bo", "admin")
