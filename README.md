@@ -1,6 +1,6 @@
 # Index Change Review Board
 
-An HTTP service where developers propose database indexes, or dropping them, and each table's owner approves them within a storage budget. A proposal that another index already covers is refused. The service keeps these records, and never touches the real database.
+An HTTP service where developers propose database indexes, or dropping them, and each table's owner approves them within a storage budget. An index that another one covers is refused, both when it's proposed and when it's approved. The service keeps these records, and never touches the real database.
 
 ## Running it
 
@@ -57,14 +57,22 @@ An error is `{"error": code, "message": …}`. A 409's code is `covered`, which 
 
 - **A drop frees its space when it's marked done,** since the real database holds the index until then.
 - **When a covering proposal is rejected,** it stops covering at once. Proposals that it caused to be refused weren't stored, and can be sent again.
+- **Cover is checked again at approval.** An index that has become covered gets 409 `covered`, even if it's also too large, and stays pending. The owner can reject it, or approve it once nothing covers it, as after rejecting the wider proposal. No other decision is refused for cover, so an index that's covered after its approval stays.
 
-NOTES.md has the smaller rules, and the questions that the spec leaves open.
+## Limits
+
+- **Closed proposals are kept for ever,** in memory as well as on disk, and no quota counts them. An ordinary one takes about 0.5 KB of memory, so 100,000 take about 50 MB. The largest are far bigger, and about 10,000 of them fill a server with 256 MB. New proposals then get 507.
+- **Only the case of A to Z is ignored when columns are compared.** So `É` and `é`, an accent typed as one character or two, and a plain or a no-break space all make different columns, and neither covers the other.
+- **Existing indexes are recorded by proposing, approving and finishing each in turn, narrowest first.** One that's already covered, as an exact copy always is, can't be recorded. Its space isn't counted, and its drop can't be proposed.
+
+NOTES.md has the smaller rules.
 
 ## How it's checked
 
 **Proved of every route,** including any that's added later (`State.rules` in src/state.stet, and src/soundness.stet):
 - The indexes that use a table's budget add up to its `used_bytes`, and fit in that budget.
-- An index isn't covered or over a quota when it's proposed. It may become covered later, and can still be approved.
+- An index isn't covered or over a quota when it's proposed.
+- No index is approved while another on its table covers it. It may become covered afterward, and one that an earlier version approved may be covered already.
 - A new index's columns pass the check for invisible characters. Which characters that catches is only tested.
 - An index has the table, columns and size that its proposal asked for, and keeps them. It's added, moved or removed only along with a proposal.
 - An index that's simply built has no open proposal. Any other has exactly one, which agrees with it as the table above says.
@@ -75,7 +83,8 @@ NOTES.md has the smaller rules, and the questions that the spec leaves open.
 **Proved of the functions that today's routes call** (src/board.stet and src/privacy.stet):
 - A developer's proposal for a registered table is refused only for cover or a full quota. If it's covered, the refusal picks the covering index with the lowest id, which is the oldest.
 - A proposal to drop is accepted exactly when a developer makes it and the index is built.
-- An owner's decision is refused only if the proposal has the wrong status, or wouldn't fit in the budget. A drop frees nothing until it's done.
+- An owner's decision is refused only if the proposal has the wrong status, or if it approves a new index that's covered or wouldn't fit in the budget. A drop frees nothing until it's done.
+- A decision is refused as `covered` exactly when an owner approves a pending new index that another covers, whether or not it would fit. The refusal picks the oldest of those others.
 - A proposal or a decision saves what was asked for, and touches only that proposal, its index and, for a decision, its table. One that's refused changes nothing.
 - Replacing or revoking a token makes no difference to what the five GET routes that are open to developers show or refuse. This says nothing of timing.
 
@@ -91,7 +100,8 @@ NOTES.md has the smaller rules, and the questions that the spec leaves open.
 - Sign-in, replacing and revoking tokens, that no token is written to disk, and that a developer's writes reveal nothing of another's token.
 - Who may read, the checks on input, that the administrator's valid requests are accepted, and which error a refusal other than `covered` gets.
 - That no index is missed in counting toward a quota.
-- The JSON of replies and lists, which is compared with a plain model.
-- That requests which arrive together take effect one at a time, and that what was acknowledged survives a crash, a power loss or a full disk.
+- The JSON of replies and lists, which is compared with a plain model. That includes a pending proposal's showing the same `covered_by` as its refused approval.
+- That data which was saved before cover was checked at approval still opens, and that its redundant index can be marked done. test/redundant-index-data/ has those files.
+- That requests which arrive together take effect one at a time, which the rules on cover and budgets rely on, and that what was acknowledged survives a crash, a power loss or a full disk.
 
 test/run.stet tries the built server on the largest table that the limits allow.
