@@ -5,8 +5,8 @@ None.
 
 ## Rules that must always hold
 1. A table is never over its budget, even when two approvals arrive together.
-2. The space that a table is said to use is the sum of its approved and built indexes. A drop frees its space only when it's marked done.
-3. Nobody can propose an index that a pending, approved or built one covers, and the refusal names that index. A rejected index, or one that's approved for dropping, covers nothing.
+2. The space that a table is said to use is the sum of its approved and built indexes. A drop frees its space only when it's marked done. An approved replacement and its old indexes count once, as the old ones' total or the new size, whichever is larger.
+3. Nobody can propose an index that a pending, approved or built one covers, and the refusal names that index. A rejected index, or one that's approved for dropping, covers nothing. The one exception is that the indexes which a proposal replaces never count as cover against it.
 4. Only a table's owner approves, rejects, cancels or finishes its proposals.
 5. A proposal is decided once, is done only after it's approved, and never changes what it asks for.
 6. Only the administrator registers developers, tables, owners and budgets.
@@ -17,6 +17,8 @@ None.
 11. A token is shown once, to the administrator, and only its hash is saved. No other developer can tell that it was replaced or revoked.
 12. No index is approved while another on its table covers it, even when requests arrive together. Cover means what it does in rule 3, and an index never covers itself.
 13. An owner's approval of a pending proposal is refused only for cover or for the budget, and a refusal changes nothing.
+14. A replacement is all or nothing, even across a crash. Its old indexes go exactly when its new one is built, and if it's rejected or canceled they're all built as before.
+15. An approved replacement can always be marked done or canceled, whatever else has been approved since.
 
 ## Other rules
 - The administrator isn't a developer, and can't propose or decide. They can give a table a new owner, who takes over its open proposals.
@@ -34,6 +36,11 @@ None.
 - Approving a covered index gets 409 `covered`, which names the same index that the pending proposal shows. It stays pending, and can be rejected, or approved once nothing covers it.
 - An approval is checked for its owner, its status, cover and the budget, in that order. So one that's both covered and too large gets `covered`.
 - No other decision is refused for cover. An index that's already approved stays, and can be marked done, whatever covers it.
+- A proposal replaces up to 16 different indexes, each built and on its own table. They're checked in the order given, after the caller and the table, and before cover and the quotas.
+- A replacement's old indexes cover other proposals until it's approved, and again if it's canceled, as with a drop. While it's open, they can't be dropped or replaced by another proposal.
+- Approving a replacement needs only its growth, if it has any. Space that it saves is freed when it's done.
+- A replacement's new index counts toward both quotas, and its old ones count until they're gone. So a full table has to drop an index before it can replace one.
+- `makes_redundant` lists only indexes at the stage `built`, so never the ones that an open proposal would drop or replace.
 - Sizes are whole bytes, up to 10^15. An index has at least 1, and a budget may be 0. An index keeps its estimated size once it's built.
 - An index that wouldn't fit can still be proposed. Its approval is refused, and it stays pending.
 - A budget can't be lowered below what the table uses.
