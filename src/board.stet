@@ -55,6 +55,17 @@ pub fn find_cover(state: State, table: Str, wanted: Columns, own_id: Text? = non
   none
 }
 
+// Returns the ids of the table's built indexes that these columns cover, oldest first.
+pub fn find_redundant(state: State, table: Str, columns: Columns) -> List<Text> {
+  var ids = List<Text>()
+  for row in state.indexes.all_with_key(it => it.table, table) {
+    index = row.value()
+    if index.stage is :built and begins_with(columns, index.columns) { ids.push(row.key()) }
+  }
+
+  ids
+}
+
 // ## Proposing
 
 spec fn is_full(state: State, table: Str) -> Bool {

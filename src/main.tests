@@ -712,6 +712,37 @@ test "an approval that arrives along with a cover succeeds only if it's taken fi
   })
 }
 
+// ## Indexes that a proposal makes redundant
+
+fn makes_redundant(reply: Reply) -> List<Text> {
+  json.decode<List<Text>>(reply.json_at("makes_redundant"))
+}
+
+test "a pending index lists the built ones that it covers, oldest first" {
+  with_board(budget_bytes: 1_000, (ann, bo) => {
+    (a, ab, _) = (built(ann, ["a"], 100), built(ann, ["a", "b"], 100), built(ann, ["b"], 100))
+    wide = propose(bo, ["a", "b", "c"], 100)
+    expect makes_redundant(wide) == [a, ab]
+    expect not act(ann, wide.text_at("id"), each("reject", "approve")).contains("makes_redundant")
+    expect makes_redundant(propose(bo, ["z"], 100)) == []
+  })
+}
+
+test "an index is listed as redundant only while it's simply built" {
+  with_board((ann, bo) => {
+    narrow = proposed(bo, ["SURNAME"], 10)
+    succeeds_in(ann, narrow, ["approve"])
+    wide = proposed(bo, ["surname", "city"], 10)
+    expect makes_redundant(bo.get("/proposals/{wide}")) == []
+
+    succeeds_in(ann, narrow, ["done"])
+    expect makes_redundant(bo.get("/proposals/{wide}")) == [narrow]
+
+    expect not propose_drop(bo, narrow).contains("makes_redundant")
+    expect makes_redundant(bo.get("/proposals/{wide}")) == []
+  })
+}
+
 // ## Old data
 
 // A build that didn't check cover at approval saved these files. On Ann's table, (surname, city) is
@@ -869,6 +900,7 @@ data ShownProposal is Json {
   status: Text = "pending",
   decisions: List<ShownDecision> = [],
   covered_by: ShownIndex? = none,
+  makes_redundant: List<Text>? = none,
 }
 
 data Model { tables: List<ShownTable>, proposals: List<ShownProposal> = [] }
@@ -909,8 +941,16 @@ fn Model.cover(self, asked: ShownProposal) -> ShownIndex? {
 }
 
 fn Model.shown(self, proposal: ShownProposal) -> ShownProposal {
-  is_new_index = proposal.kind == "create" and proposal.status == "pending"
-  ShownProposal { ..proposal, covered_by: if is_new_index { @cover(proposal) } else { none } }
+  if proposal.kind == "drop" or proposal.status != "pending" { return proposal }
+  redundant = @indexes(proposal.table).filter(
+    it => it.stage == "built" and proposal.columns.join("").starts_with(it.columns.join(""))
+  )
+
+  ShownProposal {
+    ..proposal,
+    covered_by: @cover(proposal),
+    makes_redundant: redundant.map(it => it.id),
+  }
 }
 
 fn Model.expect_agreement(self) {
@@ -930,7 +970,7 @@ fn Model.record(edit self, reply: Reply, take asked: ShownProposal) {
   asked.id = reply.text_at("id")
   if asked.kind == "create" { asked.index_id = asked.id }
   @proposals.push(asked)
-  expect json.decode<ShownProposal>(reply.body) == asked
+  expect json.decode<ShownProposal>(reply.body) == @shown(asked)
 }
 
 fn Model.propose(edit self, client: TestClient, asked: ShownProposal) {

@@ -61,6 +61,7 @@ pub data ProposalView is Json {
   status: Status,
   decisions: List<DecisionView>,
   covered_by: IndexView?,
+  makes_redundant: List<Text>?,
 }
 
 pub fn proposal_view(state: State, id: Str) -> ProposalView {
@@ -87,6 +88,11 @@ pub fn proposal_view(state: State, id: Str) -> ProposalView {
     status,
     decisions: decisions.map(it => DecisionView { status: it.status, by: it.by, at: it.at }),
     covered_by: cover.map(other => index_view(state, other)),
+    makes_redundant: if is_new_index {
+      board.find_redundant(state, ask.table, ask.columns)
+    } else {
+      none
+    },
   }
 }
 
