@@ -5,7 +5,7 @@ import ./lifecycle { Action, Kind, Stage, stage_for, Status }
 import ./soundness { is_sound }
 import ./state {
   Ask, Decision, developer_role, Index, IndexSize, is_covered, is_covered_by, max_indexes_per_table,
-  max_pending_per_developer, Proposal, State,
+  max_pending_per_developer, max_replaced, OldIndex, OldIndexes, Proposal, State,
 }
 
 pub type Refusal =
@@ -29,25 +29,32 @@ spec fn is_oldest_cover(
   found: Str,
   table: Str,
   wanted: Columns,
-  own_id: Text?,
+  other_than: [Text],
 ) -> Bool {
   every id: Text {
-    own_id == id or not is_covered_by(state, id, table, wanted) or found <= id
+    other_than.has(id) or not is_covered_by(state, id, table, wanted) or found <= id
   }
 }
 
-// Returns the id of the oldest index on the table that covers these columns. If they're those of
-// an index that exists, pass its id as `own_id`, so that it doesn't cover itself.
-pub fn find_cover(state: State, table: Str, wanted: Columns, own_id: Text? = none) -> Text? {
-  claim if result is some(id) { own_id != id and is_covered_by(state, id, table, wanted) }
-  claim if result is some(id) { is_oldest_cover(state, id, table, wanted, own_id) }
+// Returns the id of the oldest index on the table that covers these columns. An index isn't
+// covered by itself or by those that it replaces, so pass their ids as `other_than`.
+pub fn find_cover(state: State, table: Str, wanted: Columns, other_than: [Text]) -> Text? {
+  claim if result is some(id) {
+    not other_than.has(id) and is_covered_by(state, id, table, wanted)
+  }
+
+  claim if result is some(id) { is_oldest_cover(state, id, table, wanted, other_than) }
   claim if result is none {
-    every id: Text { own_id == id or not is_covered_by(state, id, table, wanted) }
+    every id: Text {
+      other_than.has(id) or not is_covered_by(state, id, table, wanted)
+    }
   }
 
   for row in state.indexes.all_with_key(it => it.table, table) {
     index = row.value()
-    if index.stage.gives_cover and begins_with(index.columns, wanted) and own_id != row.key() {
+    if index.stage.gives_cover
+        and begins_with(index.columns, wanted)
+        and not other_than.has(row.key()) {
       return row.key()
     }
   }
@@ -123,6 +130,25 @@ spec fn is_new_proposal(
     and identical(after.developers, before.developers)
 }
 
+pub type ReplacedIds = List<Text>
+  where it.size <= max_replaced, "can have at most 16 ids",
+    every at in 0..it.size {
+      every earlier in 0..at { it[earlier] != it[at] }
+    }, "can't have an id twice"
+
+// Describes the indexes that a proposal would replace, or refuses the first that it can't.
+fn find_replaced(state: State, table: Str, ids: ReplacedIds) -> OldIndexes {
+  var found = List<OldIndex>()
+  for id in ids {
+    index = state.indexes.get(id) else fail Refusal.no_such_index
+    if index.table != table { fail Refusal.no_such_index }
+    if index.stage is not :built { fail Refusal.not_droppable(index.stage) }
+    found.push(OldIndex { id, columns: index.columns, size_bytes: index.size_bytes })
+  }
+
+  found
+}
+
 // Returns the proposal's id, which is also the new index's.
 pub fn propose_index(
   edit state: State,
@@ -130,6 +156,7 @@ pub fn propose_index(
   table: Str,
   columns: NewColumns,
   size_bytes: IndexSize,
+  replaced_ids: ReplacedIds = [],
 ) -> Text {
   claim succeeds
     == (tx.role == developer_role
@@ -139,7 +166,9 @@ pub fn propose_index(
       and not has_too_many_pending(old state, table, tx.user_id))
 
   claim if fails Refusal.covered(other) { is_covered_by(old state, other, table, columns) }
-  claim if fails Refusal.covered(other) { is_oldest_cover(old state, other, table, columns, none) }
+  claim if fails Refusal.covered(other) {
+    is_oldest_cover(old state, other, table, columns, replaced_ids)
+  }
 
   // No quota hides that answer.
   claim if tx.role == developer_role
@@ -162,22 +191,29 @@ pub fn propose_index(
 
   if tx.role != developer_role { fail Refusal.not_a_developer }
   if not state.tables.has(table) { fail Refusal.no_such_table }
-  if find_cover(state, table, columns) is some(other) { fail Refusal.covered(other) }
+  replaces = find_replaced(state, table, replaced_ids)
+  if find_cover(state, table, columns, other_than: replaced_ids) is some(other) {
+    fail Refusal.covered(other)
+  }
+
   if quota_refusal(state, table, tx.user_id) is some(refusal) { fail refusal }
 
   id = tx.new_id()
   ask = Ask {
-    kind: :create,
+    kind: if replaces.is_empty() { :create } else { :replace },
     table,
     index_id: id,
     columns,
     size_bytes,
     proposer: tx.user_id,
     at: tx.now,
+    replaces,
   }
 
-  state.proposals.insert(id, Proposal { ask })
+  proposal = Proposal { ask }
+  state.proposals.insert(id, proposal)
   state.indexes.insert(id, Index { table, columns, size_bytes, stage: :proposed })
+  move_old_indexes(edit state, proposal)
   id
 }
 
@@ -195,14 +231,14 @@ pub fn propose_drop(edit state: State, edit tx: Tx, index_id: Str) -> Text {
   claim if fails { identical(state, old state) }
 
   if tx.role != developer_role { fail Refusal.not_a_developer }
-  Index { table, columns, size_bytes, stage } =
-    state.indexes.get(index_id) else fail Refusal.no_such_index
+  index = state.indexes.get(index_id) else fail Refusal.no_such_index
+  Index { table, columns, size_bytes, stage, .. } = index
   if stage is not :built { fail Refusal.not_droppable(stage) }
 
   id = tx.new_id()
   ask = Ask { kind: :drop, table, index_id, columns, size_bytes, proposer: tx.user_id, at: tx.now }
   state.proposals.insert(id, Proposal { ask })
-  state.indexes.put(index_id, Index { table, columns, size_bytes, stage: :drop_proposed })
+  state.indexes.put(index_id, Index { ..index, stage: :drop_proposed })
   id
 }
 
@@ -220,7 +256,7 @@ spec fn change_in_space(ask: Ask, action: Action) -> Int {
 // Whether a proposal's index covers others once the action is taken.
 spec fn covers_after(ask: Ask, action: Action) -> Bool {
   match ask.kind {
-    :create => action is :approve | :finish
+    :create | :replace => action is :approve | :finish
     :drop => action is :reject | :cancel
   }
 }
@@ -253,7 +289,7 @@ pub fn decide(edit state: State, tx: Tx, id: Str, action: Action) {
     (old state).proposals.row(id) is some(Proposal { ask, .. })
       and other != ask.index_id
       and is_covered_by(old state, other, ask.table, ask.columns)
-      and is_oldest_cover(old state, other, ask.table, ask.columns, ask.index_id)
+      and is_oldest_cover(old state, other, ask.table, ask.columns, ask.index_ids())
   }
 
   claim if succeeds and (old state).proposals.row(id) is some(was) {
@@ -288,48 +324,56 @@ pub fn decide(edit state: State, tx: Tx, id: Str, action: Action) {
   // The checks on the stored rows, here and in the helpers, never stop an owner.
   claim before damaged(_) { not is_sound(old state) }
 
-  var proposal = state.proposals.get(id) else fail Refusal.no_such_proposal
-  table = state.tables.get(proposal.ask.table) else damaged("a table is never removed")
+  proposal = state.proposals.get(id) else fail Refusal.no_such_proposal
+  var table = state.tables.get(proposal.ask.table) else damaged("a table is never removed")
   if table.owner != tx.user_id { fail Refusal.not_the_owner }
   if proposal.status != action.needs { fail Refusal.wrong_status(proposal.status) }
 
-  index = index_of(state, proposal)
-  if (proposal.ask.kind, action) is (:create, :approve)
-      and find_cover(state, index.table, index.columns, own_id: proposal.ask.index_id)
-        is some(other) {
+  if not state.agrees_with(proposal) { damaged("an open proposal agrees with its indexes") }
+
+  ask = proposal.ask
+  if ask.kind is not :drop
+      and action is :approve
+      and find_cover(state, ask.table, ask.columns, other_than: ask.index_ids()) is some(other) {
     fail Refusal.covered(other)
   }
 
-  move_index(edit state, proposal.ask.index_id, index, stage_for(proposal.ask.kind, action.leaves))
-  proposal.status = action.leaves
-  proposal.decisions.push(Decision { status: action.leaves, by: tx.user_id, at: tx.now })
-  state.proposals.put(id, proposal)
-}
-
-// Returns the index that a pending or approved proposal is about.
-fn index_of(state: State, proposal: Proposal) -> Index {
-  index = state.indexes.get(proposal.ask.index_id) else damaged("an open proposal's index exists")
-  if proposal.expected_index() != index { damaged("an index agrees with its open proposal") }
-  index
-}
-
-// Puts an index in a new stage, or removes it, and charges its table for the difference in space.
-fn move_index(edit state: State, id: Str, index: Index, stage: Stage?) {
-  var table = state.tables.get(index.table) else damaged("a table is never removed")
-  needed_bytes = space_in(stage, index) - space_in(index.stage, index)
+  decision = Decision { status: action.leaves, by: tx.user_id, at: tx.now }
+  decided = Proposal { ask, status: action.leaves, decisions: proposal.decisions + [decision] }
+  needed_bytes = space_held(decided) - space_held(proposal)
   free_bytes = table.budget_bytes - table.used_bytes
   if needed_bytes > free_bytes { fail Refusal.over_budget(needed_bytes, free_bytes) }
 
   table.used_bytes += needed_bytes
-  state.tables.put(index.table, table)
-  match stage {
-    some(next) => state.indexes.put(id, Index { ..index, stage: next })
-    none => state.indexes.remove(id)
+  state.tables.put(ask.table, table)
+  set_index(edit state, ask.index_id, decided.expected_index())
+  move_old_indexes(edit state, decided)
+  state.proposals.put(id, decided)
+}
+
+// The space that a table holds for all of a proposal's indexes.
+fn space_held(proposal: Proposal) -> Int {
+  old_bytes = if proposal.status is :done { 0 } else { proposal.ask.replaced_bytes() }
+  index = proposal.expected_index() else return old_bytes
+  if index.stage.takes_space {
+    old_bytes + index.size_bytes - index.reused_bytes
+  } else {
+    old_bytes
   }
 }
 
-fn space_in(stage: Stage?, index: Index) -> Int {
-  if stage?.takes_space == true { index.size_bytes } else { 0 }
+// Leaves each index that a proposal replaces as its status says.
+fn move_old_indexes(edit state: State, proposal: Proposal) {
+  for replaced in proposal.ask.replaces {
+    set_index(edit state, replaced.id, proposal.expected_old_index(replaced))
+  }
+}
+
+fn set_index(edit state: State, id: Str, index: Index?) {
+  match index {
+    some(row) => state.indexes.put(id, row)
+    none => state.indexes.remove(id)
+  }
 }
 
 // Ends a request that met rows which this service couldn't have saved.

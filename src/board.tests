@@ -13,9 +13,9 @@ fn tx_for(state: State, user: Str) -> Tx {
   saved_state.fake_tx(user, Moment.from_seconds(state.proposals.size()))
 }
 
-fn propose(edit state: State, user: Str, column: Str) -> Text {
+fn propose(edit state: State, user: Str, column: Str, replaces: ReplacedIds = []) -> Text {
   var tx = tx_for(state, user)
-  propose_index(edit state, edit tx, "people", [column], 1)
+  propose_index(edit state, edit tx, "people", [column], 1, replaces)
 }
 
 test "a developer can have 100 indexes pending on a table" {
@@ -27,6 +27,23 @@ test "a developer can have 100 indexes pending on a table" {
 
   decide(edit state, tx_for(state, "ann"), first, each(Action.approve, :reject))
   _ = propose(edit state, "bo", "extra")
+}
+
+test "a replacement counts toward the quotas, which are checked after its old indexes" {
+  var state = state_with_table()
+  (first, second) = (propose(edit state, "ann", "a"), propose(edit state, "ann", "b"))
+  for id in [first, second] {
+    for action in [Action.approve, :finish] { decide(edit state, tx_for(state, "ann"), id, action) }
+  }
+
+  _ = propose(edit state, "bo", "a", [first])
+  for number in 1..100 { _ = propose(edit state, "bo", "c{number}") }
+  expect propose(edit state, "bo", "extra") fails :too_many_pending
+  expect propose(edit state, "bo", "b", [second]) fails :too_many_pending
+  expect propose(edit state, "bo", "b", [first]) fails :not_droppable(:drop_proposed)
+
+  for number in 102..1_000 { _ = propose(edit state, "developer{number}", "c{number}") }
+  expect propose(edit state, "cy", "b", [second]) fails :table_is_full
 }
 
 test "a table can have 1,000 indexes, and a full one can still drop them" {
@@ -45,25 +62,40 @@ test "a table can have 1,000 indexes, and a full one can still drop them" {
 // ## A plain model
 // It's written from the spec, and works everything out afresh from the list of proposals.
 
-data Request { id: Text, letters: Text, size: Int, drops: Text?, status: Text = "pending" }
+data Request {
+  id: Text,
+  letters: Text,
+  size: Int,
+  creates: Bool = true,
+  drops: List<Text> = [],
+  status: Text = "pending",
+}
+
 data Model { requests: List<Request> = [] }
 
 fn Model.has_drop(self, index: Request, statuses: [Str]) -> Bool {
-  @requests.any(drop => drop.drops == index.id and statuses.has(drop.status))
+  @requests.any(drop => drop.drops.has(index.id) and statuses.has(drop.status))
 }
 
 fn Model.indexes(self, statuses: [Str]) -> List<Request> {
-  @requests.filter(
-    it => it.drops is none and statuses.has(it.status) and not @has_drop(it, ["done"])
-  )
+  @requests.filter(it => it.creates and statuses.has(it.status) and not @has_drop(it, ["done"]))
 }
 
-fn Model.used(self) -> Int { @indexes(["approved", "done"]).sum(index => index.size) }
+// An approved replacement holds its old indexes' total or its own size, whichever is larger.
+fn Model.growth(self, request: Request) -> Int {
+  max(request.size - @requests.filter(it => request.drops.has(it.id)).sum(it => it.size), 0)
+}
 
-fn Model.cover(self, letters: Str, own_id: Str = "") -> Text? {
+fn Model.used(self) -> Int {
+  @indexes(["done"]).sum(index => index.size) + @indexes(["approved"]).sum(index => @growth(index))
+}
+
+fn Model.cover(self, request: Request) -> Text? {
   @indexes(["pending", "approved", "done"])
-    .filter(it => it.id != own_id)
-    .first_where(it => it.letters.starts_with(letters) and not @has_drop(it, ["approved"]))?.id
+    .filter(it => it.id != request.id and not request.drops.has(it.id))
+    .first_where(
+      it => it.letters.starts_with(request.letters) and not @has_drop(it, ["approved"])
+    )?.id
 }
 
 fn Model.can_drop(self, id: Str) -> Bool {
@@ -71,7 +103,7 @@ fn Model.can_drop(self, id: Str) -> Bool {
 }
 
 fn Model.status_after(self, request: Request, action: Action) -> Text? {
-  fits = request.drops is not none or @used() + request.size <= 100
+  fits = not request.creates or @used() + @growth(request) <= 100
   match (request.status[..], action) {
     ("pending", :approve) if fits => "approved"
     ("pending", :reject) => "rejected"
@@ -83,23 +115,49 @@ fn Model.status_after(self, request: Request, action: Action) -> Text? {
 
 // Each letter of a shape is a column.
 type Shape = a | b | ab | ba | abc
-type Step = propose(Shape, is_large: Bool) | drop(u8) | act(u8, Action) | carry_out(u8)
+
+type Step =
+  | propose(Shape, is_large: Bool)
+  | replace(Shape, size: u8, u8, u8)
+  | drop(u8)
+  | act(u8, Action)
+  | carry_out(u8)
 
 fn Model.pick(self, number: u8) -> Int? {
   if @requests.is_empty() { none } else { Int(number) % @requests.size }
 }
 
-fn propose_in_both(edit state: State, edit model: Model, letters: Str, size: IndexSize) {
+fn propose_in_both(
+  edit state: State,
+  edit model: Model,
+  letters: Str,
+  size: IndexSize,
+  drops: ReplacedIds = [],
+) {
   var tx = tx_for(state, "bo")
   columns: Columns = letters.char_list().map<ColumnName>(letter => "{letter}")
-  if model.cover(letters) is some(cover) {
-    expect propose_index(edit state, edit tx, "people", columns, size) fails e
+  if not drops.all(id => model.can_drop(id)) {
+    expect propose_index(edit state, edit tx, "people", columns, size, drops) fails :no_such_index
+      | :not_droppable(_)
+    return
+  }
+
+  request = Request { id: "", letters, size, drops }
+  if model.cover(request) is some(cover) {
+    expect propose_index(edit state, edit tx, "people", columns, size, drops) fails e
       and e == :covered(cover)
     return
   }
 
-  id = propose_index(edit state, edit tx, "people", columns, size)
-  model.requests.push(Request { id, letters, size, drops: none })
+  id = propose_index(edit state, edit tx, "people", columns, size, drops)
+  model.requests.push(Request { ..request, id })
+}
+
+// Picks one or two of the indexes that have been built, whether or not they can still be dropped.
+fn Model.pick_built(self, first: u8, second: u8) -> List<Text> {
+  built = @requests.filter(it => it.creates and it.status == "done")
+  if built.is_empty() { return [] }
+  Set.of([first, second].map(number => built[Int(number) % built.size].id)).keys()
 }
 
 fn drop_in_both(edit state: State, edit model: Model, at: Int) {
@@ -111,14 +169,14 @@ fn drop_in_both(edit state: State, edit model: Model, at: Int) {
   }
 
   id = propose_drop(edit state, edit tx, index.id)
-  model.requests.push(Request { ..index, id, drops: index.id, status: "pending" })
+  model.requests.push(Request { ..index, id, creates: false, drops: [index.id], status: "pending" })
 }
 
 fn act_in_both(edit state: State, edit model: Model, at: Int, action: Action) {
   tx = tx_for(state, "ann")
   request = model.requests[at]
-  approves_index = request.drops is none and request.status == "pending" and action is :approve
-  if approves_index and model.cover(request.letters, request.id) is some(cover) {
+  approves_index = request.creates and request.status == "pending" and action is :approve
+  if approves_index and model.cover(request) is some(cover) {
     expect decide(edit state, tx, request.id, action) fails e and e == :covered(cover)
     return
   }
@@ -132,12 +190,27 @@ fn act_in_both(edit state: State, edit model: Model, at: Int, action: Action) {
   model.requests[at].status = status
 }
 
-test "the board agrees with a plain list of proposals" (steps: List<Step>) {
+// This leaves two indexes to replace.
+const two_built: List<Step> = [
+  :propose(:ab, false),
+  :carry_out(0),
+  :propose(:b, false),
+  :carry_out(1),
+]
+
+test "the board agrees with a plain list of proposals" (steps: List<Step>, starts_empty: Bool) {
   var state = state_with_table(), model = Model {}
-  for step in steps {
+  for step in if starts_empty { steps } else { two_built + steps } {
     match step {
       :propose(shape, is_large) =>
         propose_in_both(edit state, edit model, shape.name, if is_large { 60 } else { 40 })
+      :replace(shape, size, first, second) => propose_in_both(
+        edit state,
+        edit model,
+        shape.name,
+        1 + Int(size) % 100,
+        model.pick_built(first, second),
+      )
       :drop(number) => drop_in_both(edit state, edit model, model.pick(number) else continue)
       :act(number, action) =>
         act_in_both(edit state, edit model, model.pick(number) else continue, action)

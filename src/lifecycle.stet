@@ -1,6 +1,7 @@
 // How a proposal moves along, and what that does to its index.
 
-pub type Kind = create | drop
+// A replacement creates one index and drops others.
+pub type Kind = create | drop | replace
 pub type Status = pending | approved | rejected | canceled | done
 
 // What an owner can do to a proposal, with the status that it needs and the one that it leaves.
@@ -21,14 +22,15 @@ pub table Stage | takes_space: Bool | gives_cover: Bool {
   drop_approved | true              | false
 }
 
-// The stage that a proposal puts its index in. With none, there is no longer an index.
+// The stage that a proposal puts its index in. With none, there is no longer an index. A
+// replacement's old indexes take the stages of a drop.
 pub table stage_for(kind: Kind, status: Status) -> Stage? {
-  :create | :pending               => :proposed
-  :create | :approved              => :approved
-  :create | :rejected or :canceled => none
-  :create | :done                  => :built
-  :drop   | :pending               => :drop_proposed
-  :drop   | :approved              => :drop_approved
-  :drop   | :rejected or :canceled => :built
-  :drop   | :done                  => none
+  :create or :replace | :pending               => :proposed
+  :create or :replace | :approved              => :approved
+  :create or :replace | :rejected or :canceled => none
+  :create or :replace | :done                  => :built
+  :drop               | :pending               => :drop_proposed
+  :drop               | :approved              => :drop_approved
+  :drop               | :rejected or :canceled => :built
+  :drop               | :done                  => none
 }

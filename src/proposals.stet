@@ -69,9 +69,9 @@ pub fn proposal_view(state: State, id: Str) -> ProposalView {
     state.proposals.get(id) else fail error.not_found("There is no such proposal.")
 
   // It may have become covered since it was proposed, and then it can't be approved.
-  is_new_index = ask.kind is :create and status is :pending
+  is_new_index = ask.kind is not :drop and status is :pending
   cover = if is_new_index {
-    board.find_cover(state, ask.table, ask.columns, own_id: id)
+    board.find_cover(state, ask.table, ask.columns, other_than: ask.index_ids())
   } else {
     none
   }

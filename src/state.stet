@@ -44,7 +44,15 @@ pub data Table { owner: Name, budget_bytes: ByteCount, used_bytes: ByteCount = 0
 
 // An index that the real database has, or may come to have. Its id is that of the proposal that
 // asked for it. Its row is removed when it's turned down or dropped.
-pub data Index { table: Text, columns: Columns, size_bytes: IndexSize, stage: Stage }
+pub data Index {
+  table: Text,
+  columns: Columns,
+  size_bytes: IndexSize,
+  stage: Stage,
+  replaced_by: Text? = none,  // the open proposal that would replace it
+  // While a replacement is approved, this much of its new index is in the old ones' space.
+  reused_bytes: ByteCount = 0,
+}
 
 pub data IndexKeys { table: store.Index<Text> }
 
@@ -52,7 +60,19 @@ pub IndexKeys is store.Indexes<Text, Index> {
   fn add_keys(edit self, _id: Text, index: Index) { @table.add(index.table) }
 }
 
-// What a proposal asks for. It describes the index, so that it still makes sense once that's gone.
+// An index that a proposal replaces.
+pub data OldIndex { id: Text, columns: Columns, size_bytes: IndexSize }
+
+pub const max_replaced = 16
+
+// An index that was listed twice would lend its space twice.
+pub type OldIndexes = List<OldIndex>
+  where it.size <= max_replaced,
+    every at in 0..it.size {
+      every earlier in 0..at { it[earlier].id != it[at].id }
+    }
+
+// What a proposal asks for. It describes its indexes, so that it makes sense once they're gone.
 pub data Ask {
   kind: Kind,
   table: Text,
@@ -61,7 +81,17 @@ pub data Ask {
   size_bytes: IndexSize,
   proposer: Text,
   at: Moment,
+  replaces: OldIndexes = [],
 }
+
+pub fn Ask.is_about(self, index_id: Str) -> Bool {
+  @index_id == index_id or @replaces.any(it => it.id == index_id)
+}
+
+// The ids of all the indexes that it's about.
+pub fn Ask.index_ids(self) -> List<Text> { [@index_id] + @replaces.map(it => it.id) }
+
+pub fn Ask.replaced_bytes(self) -> Int { @replaces.sum(it => it.size_bytes) }
 
 // Who gave a proposal a status, and when.
 pub data Decision { status: Status, by: Text, at: Moment }
@@ -71,7 +101,25 @@ pub data Proposal { ask: Ask, status: Status = :pending, decisions: List<Decisio
 // The index as this proposal leaves it, or none if that's gone.
 pub fn Proposal.expected_index(self) -> Index? {
   stage = try stage_for(@ask.kind, @status)
-  Index { table: @ask.table, columns: @ask.columns, size_bytes: @ask.size_bytes, stage }
+  Index {
+    table: @ask.table,
+    columns: @ask.columns,
+    size_bytes: @ask.size_bytes,
+    stage,
+    reused_bytes: if stage is :approved { min(@ask.size_bytes, @ask.replaced_bytes()) } else { 0 },
+  }
+}
+
+// The same for one of the indexes that it replaces.
+pub fn Proposal.expected_old_index(self, replaced: OldIndex) -> Index? {
+  stage = try stage_for(:drop, @status)
+  Index {
+    table: @ask.table,
+    columns: replaced.columns,
+    size_bytes: replaced.size_bytes,
+    stage,
+    replaced_by: if stage is :built { none } else { @ask.index_id },
+  }
 }
 
 pub data ProposalKeys {
@@ -88,7 +136,7 @@ pub ProposalKeys is store.Indexes<Text, Proposal> {
     @table_and_status.add((proposal.ask.table, wildcard))
     @table_and_status.add((wildcard, proposal.status.name))
     @table_and_status.add((wildcard, wildcard))
-    if proposal.ask.kind is :create and proposal.status is :pending {
+    if proposal.ask.kind is not :drop and proposal.status is :pending {
       @pending_indexes.add((proposal.ask.table, proposal.ask.proposer))
     }
   }
@@ -150,10 +198,11 @@ pub State is saved_state.Stored {
       (none, some(index)) = (was, now) else return true
 
       // The second test is for a change that adds or restores the covering index as well.
-      not before.has_cover_for(index)
+      own_ids = proposals.get(id)?.ask.index_ids() else [id]
+      not before.has_cover_for(index, other_than: own_ids)
         and indexes.all_changes(
           before.indexes,
-          (other_id, _, other) => other_id == id or other?.covers(index) != true,
+          (other_id, _, other) => own_ids.has(other_id) or other?.covers(index) != true,
         )
     })
 
@@ -162,7 +211,7 @@ pub State is saved_state.Stored {
 
     approved_uncovered = indexes.all_changes(before.indexes, (id, was, now) => {
       (some(Index { stage: :proposed, .. }), some(index)) = (was, now) else return true
-      index.stage is :proposed or not after.has_cover_for(index, other_than: id)
+      index.stage is :proposed or not after.has_cover_for(index, other_than: [id])
     })
 
     kept_approved_uncovered =
@@ -189,7 +238,11 @@ pub State is saved_state.Stored {
     space_adds_up = indexes.totals_match(
       before.indexes,
       key: index => index.table,
-      amount: index => if index.stage is :proposed { 0 } else { index.size_bytes },
+      amount: index => if index.stage is :proposed {
+        0
+      } else {
+        index.size_bytes - index.reused_bytes
+      },
       totals: tables,
       totals_before: before.tables,
       total: table => table.used_bytes,
@@ -206,7 +259,8 @@ pub State is saved_state.Stored {
       and indexes.all_changes(before.indexes, (_, was, now) => match (was, now) {
         (none, some(index)) => index.stage is :proposed
         (some(index), _) => before.is_owner(tx.user_id, index.table)
-          or (index.stage is :built and now == Index { ..index, stage: :drop_proposed })
+          or (index.stage is :built
+            and now == Index { ..index, stage: :drop_proposed, replaced_by: now?.replaced_by })
         (none, none) => true
       })
 
@@ -242,7 +296,7 @@ pub State is saved_state.Stored {
 
     index_follows = proposals.all_changes(before.proposals, (_, _, now) => {
       proposal = now else return true
-      indexes.get(proposal.ask.index_id) == proposal.expected_index()
+      after.agrees_with(proposal)
     })
 
     kept_index_follows = tx.keeps_rule("an index follows its proposal", index_follows)
@@ -250,7 +304,8 @@ pub State is saved_state.Stored {
 
     index_is_fixed = indexes.all_changes(before.indexes, (_, was, now) => {
       (some(earlier), some(later)) = (was, now) else return true
-      later == Index { ..earlier, stage: later.stage }
+      Index { stage, replaced_by, reused_bytes, .. } = later
+      later == Index { ..earlier, stage, replaced_by, reused_bytes }
     })
 
     kept_index_is_fixed =
@@ -267,7 +322,7 @@ pub State is saved_state.Stored {
       (none, some(Proposal { ask, .. })) = (was, now) else return true
       stage = before.indexes.get(ask.index_id)?.stage
       match ask.kind {
-        :create => ask.index_id == id and stage is none and tables.has(ask.table)
+        :create | :replace => ask.index_id == id and stage is none and tables.has(ask.table)
         :drop => stage is some(:built)
       }
     })
@@ -278,10 +333,21 @@ pub State is saved_state.Stored {
     )
     proved require kept_starts_right
 
-    // With the rule above, this keeps an index from having two open proposals.
+    replaces_built = proposals.all_changes(before.proposals, (_, was, now) => {
+      (none, some(Proposal { ask, .. })) = (was, now) else return true
+      (ask.kind is :replace) == not ask.replaces.is_empty()
+        and ask.replaces.all(it => before.indexes.get(it.id)?.stage == Stage.built)
+    })
+
+    kept_replaces_built =
+      tx.keeps_rule("only a replacement replaces indexes, and they're built", replaces_built)
+    proved require kept_replaces_built
+
+    // With the two rules above, this keeps an index from having two open proposals.
     one_at_a_time = proposals.all_changes(before.proposals, (id, _, now) => {
       proposal = now else return true
-      not after.has_changed_proposal_for(proposal.ask.index_id, before, other_than: id)
+      not proposal.ask.index_ids()
+        .any(it => after.has_changed_proposal_for(it, before, other_than: id))
     })
 
     kept_one_at_a_time = tx.keeps_rule("an index has one proposal at a time", one_at_a_time)
@@ -309,6 +375,12 @@ pub State is saved_state.Stored {
   }
 }
 
+// Whether all of a proposal's indexes are as it leaves them.
+pub fn State.agrees_with(self, proposal: Proposal) -> Bool {
+  @indexes.get(proposal.ask.index_id) == proposal.expected_index()
+    and proposal.ask.replaces.all(it => @indexes.get(it.id) == proposal.expected_old_index(it))
+}
+
 fn State.has_changed_proposal_for(
   self,
   index_id: Str,
@@ -317,7 +389,7 @@ fn State.has_changed_proposal_for(
 ) -> Bool {
   not @proposals.all_changes(
     before.proposals,
-    (id, _, now) => other_than == id or now?.ask.index_id != index_id,
+    (id, _, now) => other_than == id or now?.ask.is_about(index_id) != true,
   )
 }
 
@@ -346,13 +418,13 @@ fn Index.covers(self, other: Index) -> Bool {
   @table == other.table and @stage is not :drop_approved and begins_with(@columns, other.columns)
 }
 
-fn State.has_cover_for(self, index: Index, other_than: Text? = none) -> Bool {
+fn State.has_cover_for(self, index: Index, other_than: [Text]) -> Bool {
   claim result == any id: Text {
-    other_than != id and is_covered_by(self, id, index.table, index.columns)
+    not other_than.has(id) and is_covered_by(self, id, index.table, index.columns)
   }
 
   for row in @indexes.all_with_key(it => it.table, index.table) {
-    if row.value().covers(index) and other_than != row.key() { return true }
+    if row.value().covers(index) and not other_than.has(row.key()) { return true }
   }
 
   false
