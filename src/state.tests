@@ -333,6 +333,118 @@ test "one change can't make two proposals for an index" {
   }) == "an index has one proposal at a time"
 }
 
+// Adds a proposal, "new", to replace the sample's index, as Bo would.
+fn State.force_replacement(edit self, id: Str = "new", columns: Columns = ["surname"]) {
+  @force_proposal(id, columns)
+  @edit_proposal(id, it => {
+    it.ask.kind = :replace
+    it.ask.replaces = [OldIndex { id: "wide", columns: ["surname", "city"], size_bytes: 60 }]
+  })
+
+  @edit_index("wide", it => { it = Index { ..it, stage: :drop_proposed, replaced_by: id } })
+}
+
+fn State.edit_index(edit self, id: Str, change: fn(edit Index)) {
+  expect @indexes.update(id, change)
+}
+
+fn replacing_state() -> State {
+  var state = built_state()
+  state.force_replacement()
+  state
+}
+
+// Both indexes have 60 bytes, so the new one needs no space of its own.
+fn State.force_replacement_approval(edit self) {
+  @set_status(:approved, "new")
+  @set_stage(:drop_approved)
+  @edit_index("new", it => { it = Index { ..it, stage: :approved, reused_bytes: 60 } })
+}
+
+test "a replacement is excused only the cover of the indexes that it replaces" {
+  var state = built_state()
+  expect broken_rule_from(state, "bo", it => it.force_replacement()) is none
+
+  state.force_proposal("other", ["surname", "age"])
+  expect broken_rule_from(state, "bo", it => it.force_replacement())
+    == "a new index isn't covered by another"
+}
+
+test "a replacement reuses just as much space as its old indexes have" {
+  expect broken_rule_from(replacing_state(), "ann", it => it.force_replacement_approval()) is none
+  expect broken_rule_from(replacing_state(), "ann", state => {
+    state.force_replacement_approval()
+    state.edit_index("new", it => { it.reused_bytes = 59 })
+    state.edit_table(it => { it.used_bytes = 61 })
+  }) == "an index follows its proposal"
+
+  expect broken_rule("ann", state => {
+    state.force_approval(0)
+    state.edit_index("wide", it => { it.reused_bytes = 60 })
+  }) == "an index follows its proposal"
+}
+
+test "a replacement's old index goes exactly when its new one is built" {
+  var approved = replacing_state()
+  approved.force_replacement_approval()
+  (status, has_old, has_new) = (each(Status.done, :canceled), each(false, true), each(false, true))
+  is_right = has_new == (status is :done) and has_old != has_new
+  rule: Text? = if is_right { none } else { "an index follows its proposal" }
+
+  // The larger budget lets the table's total be right even if both are kept.
+  approved.edit_table(it => { it.budget_bytes = 120 })
+  expect broken_rule_from(approved, "ann", state => {
+    state.set_status(status, "new")
+    state.edit_table(it => {
+      it.used_bytes = 60 * [has_old, has_new].count(is_kept => is_kept)
+    })
+
+    for (id, is_kept) in [("wide", has_old), ("new", has_new)] {
+      state.edit_index(id, it => {
+        it = Index { ..it, stage: :built, replaced_by: none, reused_bytes: 0 }
+      })
+
+      if not is_kept { state.indexes.remove(id) }
+    }
+  }) == rule
+}
+
+test "a replacement describes its old index truly, and that index names it" {
+  expect broken_rule_from(built_state(), "bo", state => {
+    state.force_replacement()
+    match each(0..4) {
+      0 => state.edit_index("wide", it => { it.replaced_by = none })
+      1 => state.edit_index("wide", it => { it.replaced_by = "other" })
+      2 => state.edit_proposal("new", it => { it.ask.replaces[0].size_bytes = 61 })
+      else => state.edit_proposal("new", it => { it.ask.replaces[0].columns = ["surname"] })
+    }
+  }) == "an index follows its proposal"
+}
+
+test "only a replacement replaces indexes, and they're built" {
+  rule = "only a replacement replaces indexes, and they're built"
+  expect broken_rule_from(dropping_state(), "ann", state => {
+    state.force_replacement()
+    state.edit_proposal("new", it => { it.ask.proposer = "ann" })
+  }) == rule
+
+  expect broken_rule_from(built_state(), "bo", state => {
+    state.force_replacement()
+    state.edit_proposal("new", it => { it.ask.kind = :create })
+  }) == rule
+
+  expect broken_rule("bo", state => {
+    state.force_proposal("new", ["age"])
+    state.edit_proposal("new", it => { it.ask.kind = :replace })
+  }) == rule
+}
+
+test "a proposal can't be saved with an old index twice" {
+  wide = OldIndex { id: "wide", columns: ["surname", "city"], size_bytes: 60 }
+  expect OldIndexes.of([wide, OldIndex { ..wide, id: "other" }]) is not none
+  expect OldIndexes.of([wide, OldIndex { ..wide, id: "other" }, wide]) is none
+}
+
 test "a developer's 101st pending index is over the quota" {
   var state = sample_state()
   for number in 1..99 { state.force_proposal("{number}", ["c{number}"]) }
