@@ -743,6 +743,221 @@ test "an index is listed as redundant only while it's simply built" {
   })
 }
 
+// ## Replacing indexes
+
+fn propose_replacement(
+  client: TestClient,
+  columns: List<Text>,
+  size_bytes: Int,
+  replaces: List<Text>,
+  table: Str = "people",
+) -> Reply {
+  body =
+    json.object().put("columns", columns).put("size_bytes", size_bytes).put("replaces", replaces)
+  client.post("/tables/{table}/indexes", body.finish())
+}
+
+// Proposes a replacement that has to be accepted, and returns its id.
+fn replacement(
+  client: TestClient,
+  columns: List<Text>,
+  size_bytes: Int,
+  replaces: List<Text>,
+) -> Text {
+  reply = propose_replacement(client, columns, size_bytes, replaces)
+  expect reply.status() == 201
+  reply.text_at("id")
+}
+
+data Standing is Json { id: Text, stage: Text, replaced_by: Text? = none }
+
+fn standings() -> List<Standing> {
+  json.decode<List<Standing>>(admin().get("/tables/people/indexes").json_at("items"))
+}
+
+data ShownOldIndex is Json { id: Text, columns: List<Text>, size_bytes: Int, covered_by_new: Bool }
+
+fn old_indexes(id: Str) -> List<ShownOldIndex> {
+  json.decode<List<ShownOldIndex>>(admin().get("/proposals/{id}").json_at("replaces"))
+}
+
+test "a wider index replaces a narrow one, and needs only its growth" {
+  with_board(budget_bytes: 1_000, (ann, bo) => {
+    narrow = built(ann, ["surname"], 600)
+    reply = propose_replacement(bo, ["surname", "city"], 700, [narrow])
+    expect reply.status() == 201 and reply.text_at("kind") == "replace"
+    wide = reply.text_at("id")
+    listed = [
+      ShownOldIndex { id: narrow, columns: ["surname"], size_bytes: 600, covered_by_new: true },
+    ]
+    expect reply.json_at("replaces") == json.encode(listed) and used_bytes() == 600
+    expect standings() == [
+      Standing { id: narrow, stage: "drop_proposed", replaced_by: wide },
+      Standing { id: wide, stage: "proposed" },
+    ]
+
+    expect act(bo, wide, "approve").status() == 403
+    succeeds_in(ann, wide, ["approve"])
+    expect used_bytes() == 700
+      and standings() == [
+        Standing { id: narrow, stage: "drop_approved", replaced_by: wide },
+        Standing { id: wide, stage: "approved" },
+      ]
+
+    email = proposed(bo, ["email"], 400)
+    expect is_conflict(act(ann, email, "approve"), "over_budget")
+
+    succeeds_in(ann, wide, ["done"])
+    expect standings()
+      == [Standing { id: wide, stage: "built" }, Standing { id: email, stage: "proposed" }]
+    expect used_bytes() == 700 and old_indexes(wide) == listed
+  })
+}
+
+test "the space that a replacement saves is freed only when it's done" {
+  with_board(budget_bytes: 1_000, (ann, bo) => {
+    (a, ab, _) = (built(ann, ["a"], 300), built(ann, ["a", "b"], 400), built(ann, ["c"], 200))
+    id = replacement(bo, ["a", "b", "d"], 500, [ab, a])
+    expect old_indexes(id).map(it => it.id) == [ab, a]
+
+    succeeds_in(ann, id, ["approve"])
+    other = proposed(bo, ["e"], 200)
+    expect used_bytes() == 900 and is_conflict(act(ann, other, "approve"), "over_budget")
+
+    succeeds_in(ann, id, ["done"])
+    expect used_bytes() == 700
+    succeeds_in(ann, other, ["approve"])
+    expect used_bytes() == 900
+  })
+}
+
+test "an index can be narrowed, and that can be finished or canceled on a full table" {
+  with_board(budget_bytes: 1_000, (ann, bo) => {
+    wide = built(ann, ["a", "b"], 800)
+    expect is_covered_by(propose(bo, ["a"], 300), wide)
+    reply = propose_replacement(bo, ["a"], 300, [wide])
+    expect reply.status() == 201 and not reply.contains(`"covered_by"`)
+    expect reply.json_at("replaces.0.covered_by_new") == "false"
+
+    narrow = reply.text_at("id")
+    refusal = propose(bo, ["a", "b"], 200)
+    expect is_covered_by(refusal, wide) and refusal.text_at("covered_by.replaced_by") == narrow
+
+    succeeds_in(ann, narrow, ["approve"])
+    expect used_bytes() == 800
+    succeeds_in(ann, proposed(bo, ["a", "b"], 200), ["approve"])
+    expect used_bytes() == 1_000
+
+    (action, left) = each(("done", 500), ("cancel", 1_000))
+    succeeds_in(ann, narrow, [action])
+    expect used_bytes() == left
+  })
+}
+
+test "a replacement that's rejected, or canceled after a crash, leaves its old index built" {
+  with_board(budget_bytes: 1_000, (ann, bo) => {
+    a = built(ann, ["a"], 600)
+    too_large = replacement(bo, ["a", "b"], 1_001, [a])
+    refusal = act(ann, too_large, "approve")
+    expect is_conflict(refusal, "over_budget")
+    expect refusal.text_at("message") == "The index needs 401 bytes, and the table has 400 free."
+    succeeds_in(ann, too_large, ["reject"])
+    expect standings() == [Standing { id: a, stage: "built" }]
+
+    id = replacement(bo, ["a", "b"], 1_000, [a])
+    succeeds_in(ann, id, ["approve"])
+    expect used_bytes() == 1_000
+    expect is_conflict(admin().patch("/tables/people", `{"budget_bytes":999}`), "budget_below_use")
+
+    kill()
+    start([])
+    succeeds_in(ann, id, ["cancel"])
+    expect standings() == [Standing { id: a, stage: "built" }] and used_bytes() == 600
+    expect not bo.get("/tables/people/indexes").contains("replaced_by")
+  })
+}
+
+test "a proposal replaces up to 16 different built indexes of its table, and holds them" {
+  with_board(budget_bytes: 1_000, (ann, bo) => {
+    (a, b) = (built(ann, ["a"], 100), proposed(bo, ["b"], 100))
+    expect register_table(admin(), "orders", "ann", 100).status() == 201
+    elsewhere = propose(bo, ["a"], 1, table: "orders").text_at("id")
+    expect propose_replacement(bo, ["a", "c"], 100, [elsewhere]).status() == 404
+    succeeds_in(ann, elsewhere, ["approve", "done"])
+
+    for (status, ids) in List<(Int, List<Text>)>() + [
+      (400, [a, a]),
+      (400, [a, b, a]),
+      (400, List.filled_by(17, at => "{at}")),
+      (404, List.filled_by(16, at => "{at}")),
+      (404, ["unknown", b]),
+      (404, [elsewhere]),
+      (404, [""]),
+      (404, ["x".repeat(60_000)]),
+    ] {
+      expect propose_replacement(bo, ["a", "c"], 100, ids).status() == status
+    }
+
+    expect is_conflict(propose_replacement(bo, ["a", "c"], 100, [b, "unknown"]), "not_droppable")
+    expect is_conflict(propose_replacement(bo, ["a", "c"], 100, [a, b]), "not_droppable")
+    expect standings()[0] == Standing { id: a, stage: "built" }
+
+    // The caller and the table come before that.
+    expect propose_replacement(admin(), ["a", "c"], 100, [b]).status() == 403
+    expect propose_replacement(bo, ["a", "c"], 100, [b], table: "lost").text_at("message")
+      == "There is no such table."
+
+    id = replacement(bo, ["a", "c"], 100, [a])
+    if each(false, true) { succeeds_in(ann, id, ["approve"]) }
+    expect is_conflict(propose_drop(bo, a), "not_droppable")
+    expect is_conflict(propose_replacement(bo, ["a", "c"], 100, [a]), "not_droppable")
+  })
+}
+
+test "any index that a replacement leaves out can cover it" {
+  with_board(budget_bytes: 1_000, (ann, bo) => {
+    (a, ab) = (built(ann, ["a"], 100), built(ann, ["a", "b"], 200))
+    expect is_covered_by(propose_replacement(bo, ["A"], 50, [a]), ab)
+    id = replacement(bo, ["A"], 50, [a, ab])
+    expect old_indexes(id).map(it => it.covered_by_new) == [true, false]
+
+    ac = proposed(bo, ["a", "c"], 100)
+    expect bo.get("/proposals/{id}").text_at("covered_by.id") == ac
+    expect is_covered_by(act(ann, id, "approve"), ac)
+
+    succeeds_in(ann, ac, ["reject"])
+    succeeds_in(ann, id, ["approve"])
+    expect used_bytes() == 300
+    succeeds_in(ann, id, ["done"])
+    expect used_bytes() == 50
+  })
+}
+
+test "a replacement doesn't list its old index as redundant, and an empty one is ordinary" {
+  with_board(budget_bytes: 1_000, (ann, bo) => {
+    (a, ab, _) = (built(ann, ["a"], 100), built(ann, ["a", "b"], 100), built(ann, ["b"], 100))
+    succeeds_in(ann, proposed(bo, ["a", "b", "c"], 100), ["reject"])
+    expect makes_redundant(propose_replacement(bo, ["a", "b", "c"], 100, [a])) == [ab]
+
+    ordinary = propose_replacement(bo, ["z"], 100, [])
+    expect ordinary.text_at("kind") == "create" and not ordinary.contains("replaces")
+    expect makes_redundant(ordinary) == []
+  })
+}
+
+test "of two replacements whose approvals arrive together, only the one that fits succeeds" {
+  with_board(budget_bytes: 1_000, (ann, bo) => {
+    olds = [built(ann, ["a"], 300), built(ann, ["b"], 300)]
+    ids = [replacement(bo, ["a", "x"], 600, [olds[0]]), replacement(bo, ["b", "x"], 600, [olds[1]])]
+    replies = simulate(only: [], () => tasks.map_index(2, i => act(ann, ids[i], "approve")))
+    loser = replies.find_where(reply => is_conflict(reply, "over_budget")) else panic("both fit")
+    expect replies[1 - loser].status() == 200 and used_bytes() == 900
+    expect bo.get("/proposals/{ids[loser]}").text_at("status") == "pending"
+    expect standings()[loser]
+      == Standing { id: olds[loser], stage: "drop_proposed", replaced_by: ids[loser] }
+  })
+}
+
 // ## Old data
 
 // A build that didn't check cover at approval saved these files. On Ann's table, (surname, city) is

@@ -4,12 +4,12 @@ import json { Json }
 import server/http { Request, Response, SignedIn }
 import server/saved_state { Tx }
 import server/verbs { Verbs }
-import ./board { Refusal }
-import ./columns { Columns, NewColumns }
+import ./board { Refusal, ReplacedIds }
+import ./columns { begins_with, Columns, NewColumns }
 import ./lifecycle { Action, Kind, Stage, Status }
 import ./paging { Listing, PageSize, PageWanted }
 import ./state {
-  database, IndexSize, max_indexes_per_table, max_pending_per_developer, Name, Proposal, State,
+  Ask, database, IndexSize, max_indexes_per_table, max_pending_per_developer, Name, Proposal, State,
   wildcard,
 }
 import ./tables
@@ -34,6 +34,7 @@ pub data IndexView is Json {
   columns: Columns,
   size_bytes: Int,
   stage: Stage,
+  replaced_by: Text?,
 }
 
 fn index_view(state: State, id: Str) -> IndexView {
@@ -44,7 +45,19 @@ fn index_view(state: State, id: Str) -> IndexView {
     columns: index.columns,
     size_bytes: index.size_bytes,
     stage: index.stage,
+    replaced_by: index.replaced_by,
   }
+}
+
+pub data OldIndexView is Json { id: Text, columns: Columns, size_bytes: Int, covered_by_new: Bool }
+
+fn old_index_views(ask: Ask) -> List<OldIndexView> {
+  ask.replaces.map(it => OldIndexView {
+    id: it.id,
+    columns: it.columns,
+    size_bytes: it.size_bytes,
+    covered_by_new: begins_with(ask.columns, it.columns),
+  })
 }
 
 pub data DecisionView is Json { status: Status, by: Text, at: Moment }
@@ -56,6 +69,7 @@ pub data ProposalView is Json {
   index_id: Text,
   columns: Columns,
   size_bytes: Int,
+  replaces: List<OldIndexView>?,
   proposer: Text,
   proposed_at: Moment,
   status: Status,
@@ -83,6 +97,7 @@ pub fn proposal_view(state: State, id: Str) -> ProposalView {
     index_id: ask.index_id,
     columns: ask.columns,
     size_bytes: ask.size_bytes,
+    replaces: if ask.kind is :replace { old_index_views(ask) } else { none },
     proposer: ask.proposer,
     proposed_at: ask.at,
     status,
@@ -150,14 +165,21 @@ fn save(
   })
 }
 
-data NewIndex is Json { columns: NewColumns, size_bytes: IndexSize }
+data NewIndex is Json { columns: NewColumns, size_bytes: IndexSize, replaces: ReplacedIds = [] }
 
 fn propose_index(caller: SignedIn<Text>, request: Request, name: Name, new: NewIndex) -> Response {
   save(
     caller,
     request,
     201,
-    (state, tx) => board.propose_index(edit state, edit tx, name, new.columns, new.size_bytes),
+    (state, tx) => board.propose_index(
+      edit state,
+      edit tx,
+      name,
+      new.columns,
+      new.size_bytes,
+      new.replaces,
+    ),
   )
 }
 
