@@ -945,6 +945,20 @@ test "a replacement doesn't list its old index as redundant, and an empty one is
   })
 }
 
+test "of a drop and two replacements of one index that arrive together, one is accepted" {
+  with_board((ann, bo) => {
+    index = built(ann, ["a"], 10)
+    replies = simulate(only: [], () => tasks.map_index(3, i => if i == 0 {
+      propose_drop(bo, index)
+    } else {
+      propose_replacement(bo, ["a", "c{i}"], 10, [index])
+    }))
+
+    expect replies.count(reply => reply.status() == 201) == 1
+    expect replies.count(reply => is_conflict(reply, "not_droppable")) == 2
+  })
+}
+
 test "of two replacements whose approvals arrive together, only the one that fits succeeds" {
   with_board(budget_bytes: 1_000, (ann, bo) => {
     olds = [built(ann, ["a"], 300), built(ann, ["b"], 300)]
@@ -964,17 +978,36 @@ test "of two replacements whose approvals arrive together, only the one that fit
 // built at 500 bytes, and (surname) was approved after it at 300.
 const redundant_index_data = embed "../test/redundant-index-data/"
 
-test "a redundant index that was already approved stays, and can be marked done" {
+fn with_old_data(scene: fn(TestClient)) {
   scenarios.run(main, autostart: false, settings: ["ADMIN_TOKEN={admin_token}"], () => {
     for (name, bytes) in redundant_index_data { scenarios.write_file("data/{name}", bytes) }
     start([])
-    ann = with_token("ann", admin().post("/developers/ann/token", "").text_at("token"))
+    scene(with_token("ann", admin().post("/developers/ann/token", "").text_at("token")))
+  })
+}
+
+test "a redundant index that was already approved stays, and can be marked done" {
+  with_old_data(ann => {
     expect used_bytes() == 800
 
     [narrow] = listed_ids("/proposals?status=approved") else panic("one is approved")
     done = act(ann, narrow, "done")
     expect done.status() == 200 and done.json_at("columns") == `["surname"]`
     expect used_bytes() == 800
+  })
+}
+
+test "a built index in saved data can be replaced" {
+  with_old_data(ann => {
+    [narrow, wide] = listed_ids("/tables/people/indexes") else panic("it has two indexes")
+    id = replacement(ann, ["surname", "town"], 600, [wide])
+    succeeds_in(ann, id, ["approve", "done"])
+
+    kill()
+    start([])
+    expect standings()
+      == [Standing { id: narrow, stage: "approved" }, Standing { id, stage: "built" }]
+    expect used_bytes() == 900 and old_indexes(id).map(it => it.columns) == [["surname", "city"]]
   })
 }
 
@@ -1039,6 +1072,41 @@ test "whatever fails, a drop is done, its index removed and its space freed toge
   })
 }
 
+test "whatever fails, a replacement takes each step for all of its indexes or for none" {
+  action = each("propose", "approve", "reject", "done", "cancel")
+  with_board((ann, bo) => {
+    olds = [built(ann, ["a"], 30), built(ann, ["b"], 30)]
+    id = if action == "propose" { "" } else { replacement(bo, ["a", "b"], 80, olds) }
+    if action is "done" | "cancel" { succeeds_in(ann, id, ["approve"]) }
+    before = admin().get("/proposals").body
+
+    reply = simulate(() => if action == "propose" {
+      propose_replacement(bo, ["a", "b"], 80, olds)
+    } else {
+      act(ann, id, action)
+    })
+
+    after = admin().get("/proposals")
+    if reply.end is :status(200 | 201) { expect after.body != before }
+    status = if after.int_at("items.size") == 2 {
+      "unsaved"
+    } else {
+      after.text_at("items.2.status")
+    }
+
+    stages =
+      standings().map(it => "{it.stage}{if olds.has(it.id) { "" } else { " new" }}").join(", ")
+    expect (status[..], stages[..], used_bytes()) is (
+      "unsaved" | "rejected" | "canceled",
+      "built, built",
+      60,
+    )
+      | ("pending", "drop_proposed, drop_proposed, proposed new", 60)
+      | ("approved", "drop_approved, drop_approved, approved new", 80)
+      | ("done", "built new", 80)
+  })
+}
+
 // Takes a table through every route, and leaves a proposal at each step for the searches to use.
 fn set_up_team(name: Str) -> Customer {
   (owner, member, leaver) = (developer(name), developer("{name}-member"), developer("{name}-left"))
@@ -1046,7 +1114,7 @@ fn set_up_team(name: Str) -> Customer {
 
   table = "{name}-table"
   expect register_table(admin(), table, name, 3).status() == 201
-  expect admin().patch("/tables/{table}", `{"budget_bytes":4}`).status() == 200
+  expect admin().patch("/tables/{table}", `{"budget_bytes":6}`).status() == 200
 
   ids = ["a", "b", "c", "d", "e", "f"].map(
     column => propose(member, ["{name}_{column}"], 1, table).text_at("id")
@@ -1056,6 +1124,12 @@ fn set_up_team(name: Str) -> Customer {
   for id in ids[2..4] { succeeds_in(owner, id, ["approve", "done"]) }
   succeeds_in(owner, ids[4], ["approve"])
   expect propose_drop(owner, ids[2]).status() == 201
+
+  // The searches repeat this replacement, so it's canceled to leave its old indexes built.
+  olds = ["g", "h"].map(column => propose(owner, ["{name}_{column}"], 1, table).text_at("id"))
+  for id in olds { succeeds_in(owner, id, ["approve", "done"]) }
+  swap_id = propose_replacement(owner, ["{name}_i"], 3, olds, table).text_at("id")
+  succeeds_in(owner, swap_id, ["approve", "cancel"])
 
   Customer {
     people: [owner, member],
@@ -1101,7 +1175,16 @@ test "only the administrator can tell that someone else's token was revoked" {
 // model is written from README.md, and works everything out afresh from the list of proposals.
 
 data ShownTable is Json { name: Text, owner: Text, budget_bytes: Int, used_bytes: Int = 0 }
-data ShownIndex is Json { id: Text, table: Text, columns: List<Text>, size_bytes: Int, stage: Text }
+
+data ShownIndex is Json {
+  id: Text,
+  table: Text,
+  columns: List<Text>,
+  size_bytes: Int,
+  stage: Text,
+  replaced_by: Text? = none,
+}
+
 data ShownDecision is Json { status: Text, by: Text }
 
 data ShownProposal is Json {
@@ -1111,6 +1194,7 @@ data ShownProposal is Json {
   index_id: Text = "",
   columns: List<Text>,
   size_bytes: Int,
+  replaces: List<ShownOldIndex>? = none,
   proposer: Text,
   status: Text = "pending",
   decisions: List<ShownDecision> = [],
@@ -1120,15 +1204,18 @@ data ShownProposal is Json {
 
 data Model { tables: List<ShownTable>, proposals: List<ShownProposal> = [] }
 
+fn ShownProposal.old_ids(self) -> List<Text> { (@replaces else []).map(it => it.id) }
+
 fn Model.indexes(self, table: Str) -> List<ShownIndex> {
-  @proposals.filter(it => it.table == table and it.kind == "create").filter_map(create => {
-    latest = try @proposals.last_where(it => it.index_id == create.id)
-    stage = match (latest.kind[..], latest.status[..]) {
-      ("create", "pending") => "proposed"
-      ("create", "approved") => "approved"
-      ("create", "done") | ("drop", "rejected" | "canceled") => "built"
-      ("drop", "pending") => "drop_proposed"
-      ("drop", "approved") => "drop_approved"
+  @proposals.filter(it => it.table == table and it.kind != "drop").filter_map(create => {
+    latest =
+      try @proposals.last_where(it => it.index_id == create.id or it.old_ids().has(create.id))
+    stage = match (if latest.id == create.id { "new" } else { "old" }, latest.status[..]) {
+      ("new", "pending") => "proposed"
+      ("new", "approved") => "approved"
+      ("new", "done") | ("old", "rejected" | "canceled") => "built"
+      ("old", "pending") => "drop_proposed"
+      ("old", "approved") => "drop_approved"
       _ => return none
     }
 
@@ -1138,18 +1225,28 @@ fn Model.indexes(self, table: Str) -> List<ShownIndex> {
       columns: create.columns,
       size_bytes: create.size_bytes,
       stage,
+      replaced_by: if latest.kind == "replace" and stage.starts_with("drop") {
+        latest.id
+      } else {
+        none
+      },
     }
   })
 }
 
 fn Model.used(self, table: Str) -> Int {
-  @indexes(table).filter(it => it.stage != "proposed").sum(it => it.size_bytes)
+  indexes = @indexes(table)
+  indexes.filter(it => it.replaced_by is none).sum(index => {
+    old_bytes = indexes.filter(it => it.replaced_by == index.id).sum(it => it.size_bytes)
+    if index.stage == "proposed" { old_bytes } else { max(old_bytes, index.size_bytes) }
+  })
 }
 
 // Each column's name is one letter.
 fn Model.cover(self, asked: ShownProposal) -> ShownIndex? {
   @indexes(asked.table).first_where(it => {
     it.id != asked.id
+      and not asked.old_ids().has(it.id)
       and it.stage != "drop_approved"
       and it.columns.join("").starts_with(asked.columns.join(""))
   })
@@ -1183,13 +1280,46 @@ fn Model.expect_agreement(self) {
 fn Model.record(edit self, reply: Reply, take asked: ShownProposal) {
   expect reply.status() == 201
   asked.id = reply.text_at("id")
-  if asked.kind == "create" { asked.index_id = asked.id }
+  if asked.kind != "drop" { asked.index_id = asked.id }
   @proposals.push(asked)
   expect json.decode<ShownProposal>(reply.body) == @shown(asked)
 }
 
-fn Model.propose(edit self, client: TestClient, asked: ShownProposal) {
-  reply = propose(client, asked.columns, asked.size_bytes, asked.table)
+fn Model.propose(
+  edit self,
+  client: TestClient,
+  take asked: ShownProposal,
+  old_ids: List<Text> = [],
+) {
+  reply = if old_ids.is_empty() {
+    propose(client, asked.columns, asked.size_bytes, asked.table)
+  } else {
+    propose_replacement(client, asked.columns, asked.size_bytes, old_ids, asked.table)
+  }
+
+  for id in old_ids {
+    index = @indexes(asked.table).first_where(it => it.id == id) else {
+      expect reply.status() == 404
+      return
+    }
+
+    if index.stage != "built" {
+      expect is_conflict(reply, "not_droppable")
+      return
+    }
+
+    covered_by_new = asked.columns.join("").starts_with(index.columns.join(""))
+    shown = ShownOldIndex {
+      id,
+      columns: index.columns,
+      size_bytes: index.size_bytes,
+      covered_by_new,
+    }
+
+    asked.kind = "replace"
+    asked.replaces = (asked.replaces else []) + [shown]
+  }
+
   cover = @cover(asked) else return @record(reply, asked)
   expect is_conflict(reply, "covered")
     and json.decode<ShownIndex>(reply.json_at("covered_by")) == cover
@@ -1204,6 +1334,7 @@ fn Model.propose_drop(edit self, client: TestClient, user: Str, at: Int) {
     some(_) => @record(reply, ShownProposal {
       ..target,
       kind: "drop",
+      replaces: none,
       proposer: user,
       status: "pending",
       decisions: [],
@@ -1225,7 +1356,8 @@ fn Model.table_of(self, at: Int) -> ShownTable {
 fn Model.decide(edit self, client: TestClient, user: Str, at: Int, verb: Verb) {
   (proposal, table) = (@proposals[at], @table_of(at))
   reply = act(client, proposal.id, verb.name)
-  takes_space = proposal.kind == "create" and verb is :approve
+  takes_space = proposal.kind != "drop" and verb is :approve
+  growth = proposal.size_bytes - (proposal.replaces else []).sum(it => it.size_bytes)
   if user != table.owner {
     expect reply.status() == 403
   } else if proposal.status != verb.needs {
@@ -1233,7 +1365,7 @@ fn Model.decide(edit self, client: TestClient, user: Str, at: Int, verb: Verb) {
   } else if takes_space and @cover(proposal) is some(cover) {
     expect is_conflict(reply, "covered")
       and json.decode<ShownIndex>(reply.json_at("covered_by")) == cover
-  } else if takes_space and @used(table.name) + proposal.size_bytes > table.budget_bytes {
+  } else if takes_space and @used(table.name) + growth > table.budget_bytes {
     expect is_conflict(reply, "over_budget")
   } else {
     @proposals[at].status = verb.leaves
@@ -1260,6 +1392,7 @@ type Shape = a | b | ab | ba | abc
 // A number picks a proposal, counting back from the latest.
 type Step =
   | propose(Person, Place, Shape, is_large: Bool)
+  | replace(Person, Shape, size: u8, u8, u8)
   | drop(Person, u8)
   | decide(Person, u8, Verb)
   | carry_out(u8)
@@ -1279,6 +1412,19 @@ fn Model.take_step(edit self, clients: [TestClient], step: Step) {
       size_bytes: if is_large { 60 } else { 40 },
       proposer: person.name,
     })
+    :replace(person, shape, size, first, second) => {
+      built = @proposals.filter(it => it.kind != "drop" and it.status == "done").reversed()
+      olds = [first, second].map(number => built[Int(number) % built.size])
+      asked = ShownProposal {
+        kind: "create",
+        table: olds[0].table,
+        columns: shape.name.char_list().map(letter => "{letter}"),
+        size_bytes: 1 + Int(size) % 100,
+        proposer: person.name,
+      }
+
+      @propose(clients[Int(person)], asked, Set.of(olds.map(it => it.id)).keys())
+    }
     :drop(person, number) => @propose_drop(clients[Int(person)], person.name, @pick(number))
     :decide(person, number, verb) => @decide(clients[Int(person)], person.name, @pick(number), verb)
     :carry_out(number) => for verb in [Verb.approve, :done] {
@@ -1303,7 +1449,17 @@ const opening: List<Step> = [
   :drop(:ann, 0),
 ]
 
-test "the server agrees with a plain list of proposals, through power losses" (steps: Steps) {
+// After that, this leaves a pending replacement of two indexes.
+const two_replaced: List<Step> = [
+  :propose(:bo, :people, :b, false),
+  :carry_out(0),
+  :replace(:bo, :a, 49, 0, 2),
+]
+
+test "the server agrees with a plain list of proposals, through power losses" (
+  steps: Steps,
+  is_replacing: Bool,
+) {
   with_board((ann, bo) => {
     expect register_table(admin(), "orders", "bo", 100).status() == 201
     var model = Model {
@@ -1313,7 +1469,7 @@ test "the server agrees with a plain list of proposals, through power losses" (s
       ],
     }
 
-    for step in opening + steps {
+    for step in opening + (if is_replacing { two_replaced } else { [] }) + steps {
       model.take_step([ann, bo], step)
       model.expect_agreement()
     }
