@@ -1,5 +1,6 @@
 // Runs the built server with the largest table that its limits allow, races approvals on real
-// cores, and kills it. Tests of behavior and faults go in src/main.tests.
+// cores, makes the largest replacement, and kills it. Tests of behavior and faults go in
+// src/main.tests.
 import exec
 import json { Json }
 import settings
@@ -10,7 +11,7 @@ data Named is Json { name: Text }
 data Registered is Json { token: Text }
 data NewTable is Json { name: Text, owner: Text, budget_bytes: Int }
 data Table is Json { used_bytes: Int }
-data NewIndex is Json { columns: List<Text>, size_bytes: Int }
+data NewIndex is Json { columns: List<Text>, size_bytes: Int, replaces: List<Text> = [] }
 data Item is Json { id: Text }
 data Listing is Json { items: List<Item>, next: Text? }
 
@@ -72,6 +73,26 @@ fn ids_with_status(client: web.Client, status: Str) -> List<Text> {
   }
 }
 
+fn decide(owner: web.Client, id: Str, action: Str) {
+  _ = owner.request("/proposals/{id}/{action}", web.Request { method: "POST" })
+}
+
+// Builds 16 small indexes in place of these pending ones, and proposes one to replace them all.
+fn propose_largest_replacement(owner: web.Client, pending: [Text]) -> Text {
+  for id in pending { decide(owner, id, "reject") }
+
+  var replaces = List<Text>()
+  for number in 0..16 {
+    index = NewIndex { columns: widest_columns(1_000 + number), size_bytes: 1 }
+    id = owner.post_json<Item>("/tables/people/indexes", json.encode(index)).id
+    for action in ["approve", "done"] { decide(owner, id, action) }
+    replaces.push(id)
+  }
+
+  index = NewIndex { columns: widest_columns(1_015), size_bytes: 10, replaces }
+  owner.post_json<Item>("/tables/people/indexes", json.encode(index)).id
+}
+
 fn main() {
   var server = start()
   admin = client_with(admin_token)
@@ -99,6 +120,18 @@ fn main() {
   used_bytes = owner.get_json<Table>("/tables/people").used_bytes
   if used_bytes != budget_bytes or ids_with_status(owner, "approved").size != 10 {
     panic("an approval is lost")
+  }
+
+  decide(owner, ids_with_status(owner, "approved")[0], "cancel")
+  replacement = propose_largest_replacement(owner, ids[40..56])
+  if not ids_with_status(owner, "pending").has(replacement) { panic("a replacement isn't listed") }
+  decide(owner, replacement, "approve")
+
+  _ = exec.stop(server, :kill, 0s)
+  server = start()
+  decide(owner, replacement, "done")
+  if owner.get_json<Table>("/tables/people").used_bytes != budget_bytes / 10 * 9 + 10 {
+    panic("a replacement didn't swap its indexes' space")
   }
 
   if exec.stop(server, :term, 10s) is not :exited(0) { panic("the server didn't stop cleanly") }
