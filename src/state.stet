@@ -53,6 +53,8 @@ pub data Index {
   // While a replacement is approved, this much of its new index is in the old ones' space.
   reused_bytes: ByteCount = 0,
 }
+  where replaced_by is none or stage is :drop_proposed | :drop_approved,
+    reused_bytes == 0 or (stage is :approved and reused_bytes <= size_bytes)
 
 pub data IndexKeys { table: store.Index<Text> }
 
@@ -82,7 +84,7 @@ pub data Ask {
   proposer: Text,
   at: Moment,
   replaces: OldIndexes = [],
-}
+} where (kind is :replace) == (replaces.size > 0)
 
 pub fn Ask.is_about(self, index_id: Str) -> Bool {
   @index_id == index_id or @replaces.any(it => it.id == index_id)
@@ -335,12 +337,10 @@ pub State is saved_state.Stored {
 
     replaces_built = proposals.all_changes(before.proposals, (_, was, now) => {
       (none, some(Proposal { ask, .. })) = (was, now) else return true
-      (ask.kind is :replace) == not ask.replaces.is_empty()
-        and ask.replaces.all(it => before.indexes.get(it.id)?.stage == Stage.built)
+      ask.replaces.all(it => before.indexes.get(it.id)?.stage == Stage.built)
     })
 
-    kept_replaces_built =
-      tx.keeps_rule("only a replacement replaces indexes, and they're built", replaces_built)
+    kept_replaces_built = tx.keeps_rule("only built indexes are replaced", replaces_built)
     proved require kept_replaces_built
 
     // With the two rules above, this keeps an index from having two open proposals.

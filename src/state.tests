@@ -336,11 +336,8 @@ test "one change can't make two proposals for an index" {
 // Adds a proposal, "new", to replace the sample's index, as Bo would.
 fn State.force_replacement(edit self, id: Str = "new", columns: Columns = ["surname"]) {
   @force_proposal(id, columns)
-  @edit_proposal(id, it => {
-    it.ask.kind = :replace
-    it.ask.replaces = [OldIndex { id: "wide", columns: ["surname", "city"], size_bytes: 60 }]
-  })
-
+  wide = OldIndex { id: "wide", columns: ["surname", "city"], size_bytes: 60 }
+  @edit_proposal(id, it => { it.ask = Ask { ..it.ask, kind: :replace, replaces: [wide] } })
   @edit_index("wide", it => { it = Index { ..it, stage: :drop_proposed, replaced_by: id } })
 }
 
@@ -421,22 +418,11 @@ test "a replacement describes its old index truly, and that index names it" {
   }) == "an index follows its proposal"
 }
 
-test "only a replacement replaces indexes, and they're built" {
-  rule = "only a replacement replaces indexes, and they're built"
+test "only built indexes are replaced" {
   expect broken_rule_from(dropping_state(), "ann", state => {
     state.force_replacement()
     state.edit_proposal("new", it => { it.ask.proposer = "ann" })
-  }) == rule
-
-  expect broken_rule_from(built_state(), "bo", state => {
-    state.force_replacement()
-    state.edit_proposal("new", it => { it.ask.kind = :create })
-  }) == rule
-
-  expect broken_rule("bo", state => {
-    state.force_proposal("new", ["age"])
-    state.edit_proposal("new", it => { it.ask.kind = :replace })
-  }) == rule
+  }) == "only built indexes are replaced"
 }
 
 test "a proposal can't be saved with an old index twice" {
