@@ -2,10 +2,10 @@
 import server/saved_state { Tx }
 import ./columns { begins_with, Columns, NewColumns }
 import ./lifecycle { Action, Kind, Stage, stage_for, Status }
-import ./soundness { is_sound }
+import ./soundness { charge, concerns, is_replaced, is_sound, old_total }
 import ./state {
   Ask, Decision, developer_role, Index, IndexSize, is_covered, is_covered_by, max_indexes_per_table,
-  max_pending_per_developer, max_replaced, OldIndex, OldIndexes, Proposal, State,
+  max_pending_per_developer, max_replaced, OldIndex, OldIndexes, Proposal, State, Table,
 }
 
 pub type Refusal =
@@ -91,7 +91,7 @@ pub proof fn quotas_count_no_other_rows(state: State, id: Text, table: Text, pro
 
   claim if state.proposals.rows_with(it => it.pending_indexes, (table, proposer)).has(id) {
     state.proposals.row(id) is some(Proposal { ask, status: :pending, .. })
-      and ask.kind is :create
+      and ask.kind is :create | :replace
       and ask.table == table
       and ask.proposer == proposer
   }
@@ -106,8 +106,22 @@ fn quota_refusal(state: State, table: Str, proposer: Str) -> Refusal? {
   if pending >= max_pending_per_developer { :too_many_pending } else { none }
 }
 
+spec fn leaves_other_indexes(before: State, after: State, ask: Ask) -> Bool {
+  every id: Text {
+    concerns(ask, id) or after.indexes.row(id) == before.indexes.row(id)
+  }
+}
+
+// Whether each table's total has moved by as much as its indexes' space.
+spec fn keeps_totals(before: State, after: State) -> Bool {
+  every name: Text {
+    after.indexes.sum_change(before.indexes, index => charge(index, name))
+      == (after.tables.row(name)?.used_bytes else 0) - (before.tables.row(name)?.used_bytes else 0)
+  }
+}
+
 // Whether a change added one pending proposal, by its caller, that asks this of an index. It has to
-// leave everything else alone, apart from that index.
+// leave everything else alone, apart from that index and those that it replaces.
 spec fn is_new_proposal(
   before: State,
   after: State,
@@ -116,6 +130,7 @@ spec fn is_new_proposal(
   kind: Kind,
   index_id: Str,
   index: Index,
+  replaced_ids: [Text],
 ) -> Bool {
   before.proposals.row(id) is none
     and after.proposals.row(id) is some(Proposal { ask, status: :pending, decisions: [] })
@@ -125,7 +140,8 @@ spec fn is_new_proposal(
       and ask.size_bytes == index.size_bytes)
     and (ask.proposer == tx.user_id and ask.at == tx.now)
     and after.proposals.differs_only_at(before.proposals, id)
-    and after.indexes.differs_only_at(before.indexes, index_id)
+    and ask.replaces.map(it => it.id) == replaced_ids
+    and leaves_other_indexes(before, after, ask)
     and identical(after.tables, before.tables)
     and identical(after.developers, before.developers)
 }
@@ -136,8 +152,31 @@ pub type ReplacedIds = List<Text>
       every earlier in 0..at { it[earlier] != it[at] }
     }, "can't have an id twice"
 
+spec fn can_replace(state: State, table: Str, ids: [Text]) -> Bool {
+  every id in ids {
+    state.indexes.row(id) is some(index) and index.table == table and index.stage is :built
+  }
+}
+
 // Describes the indexes that a proposal would replace, or refuses the first that it can't.
 fn find_replaced(state: State, table: Str, ids: ReplacedIds) -> OldIndexes {
+  claim succeeds == can_replace(state, table, ids)
+  claim if fails {
+    fails Refusal.no_such_index or fails Refusal.not_droppable(_)
+  }
+
+  claim if succeeds { result.map(it => it.id) == ids }
+  claim if succeeds {
+    every replaced in result {
+      state.indexes.row(replaced.id) == Index {
+        table,
+        columns: replaced.columns,
+        size_bytes: replaced.size_bytes,
+        stage: :built,
+      }
+    }
+  }
+
   var found = List<OldIndex>()
   for id in ids {
     index = state.indexes.get(id) else fail Refusal.no_such_index
@@ -161,11 +200,15 @@ pub fn propose_index(
   claim succeeds
     == (tx.role == developer_role
       and (old state).tables.has(table)
-      and not is_covered(old state, table, columns)
+      and can_replace(old state, table, replaced_ids)
+      and not is_covered(old state, table, columns, replaced_ids)
       and not is_full(old state, table)
       and not has_too_many_pending(old state, table, tx.user_id))
 
-  claim if fails Refusal.covered(other) { is_covered_by(old state, other, table, columns) }
+  claim if fails Refusal.covered(other) {
+    not replaced_ids.has(other) and is_covered_by(old state, other, table, columns)
+  }
+
   claim if fails Refusal.covered(other) {
     is_oldest_cover(old state, other, table, columns, replaced_ids)
   }
@@ -173,7 +216,8 @@ pub fn propose_index(
   // No quota hides that answer.
   claim if tx.role == developer_role
       and (old state).tables.has(table)
-      and is_covered(old state, table, columns) {
+      and can_replace(old state, table, replaced_ids)
+      and is_covered(old state, table, columns, replaced_ids) {
     fails Refusal.covered(_)
   }
 
@@ -181,10 +225,33 @@ pub fn propose_index(
     (old state).indexes.row(result) is none
       and state.indexes.row(result) is some(index)
       and index == Index { table, columns, size_bytes, stage: :proposed }
-      and is_new_proposal(old state, state, tx, result, :create, result, index)
+      and is_new_proposal(
+        old state,
+        state,
+        tx,
+        result,
+        if replaced_ids.is_empty() { :create } else { :replace },
+        result,
+        index,
+        replaced_ids,
+      )
+  }
+
+  claim if succeeds {
+    every id in replaced_ids {
+      (old state).indexes.row(id) is some(index)
+        and state.indexes.row(id) == Index { ..index, stage: :drop_proposed, replaced_by: result }
+    }
   }
 
   claim if fails { identical(state, old state) }
+
+  claim if is_sound(old state) { is_sound(state) }
+  claim keeps_totals(old state, state)
+
+  claim if succeeds {
+    state.indexes.rows_with(it => it.table, table).size() <= 1_000
+  }
 
   // The same index can't be asked for twice in a row.
   claim if succeeds { is_covered_by(state, result, table, columns) }
@@ -225,7 +292,7 @@ pub fn propose_drop(edit state: State, edit tx: Tx, index_id: Str) -> Text {
 
   claim if succeeds and (old state).indexes.row(index_id) is some(index) {
     state.indexes.row(index_id) == Index { ..index, stage: :drop_proposed }
-      and is_new_proposal(old state, state, tx, result, :drop, index_id, index)
+      and is_new_proposal(old state, state, tx, result, :drop, index_id, index, [])
   }
 
   claim if fails { identical(state, old state) }
@@ -244,11 +311,15 @@ pub fn propose_drop(edit state: State, edit tx: Tx, index_id: Str) -> Text {
 
 // ## Deciding
 
-// How an action changes the space that a table uses. A drop frees nothing until it's done.
+// How an action changes the space that a table uses. A drop frees nothing until it's done, and nor
+// does a replacement.
 spec fn change_in_space(ask: Ask, action: Action) -> Int {
   match (ask.kind, action) {
     (:create, :approve) => ask.size_bytes
     (:create, :cancel) | (:drop, :finish) => -ask.size_bytes
+    (:replace, :approve) => max(ask.size_bytes - old_total(ask), 0)
+    (:replace, :cancel) => -max(ask.size_bytes - old_total(ask), 0)
+    (:replace, :finish) => -max(old_total(ask) - ask.size_bytes, 0)
     _ => 0
   }
 }
@@ -263,8 +334,8 @@ spec fn covers_after(ask: Ask, action: Action) -> Bool {
 
 // Whether the action would approve a new index that another one covers.
 spec fn approves_covered(state: State, ask: Ask, action: Action) -> Bool {
-  (ask.kind, action) is (:create, :approve) and any id: Text {
-    id != ask.index_id and is_covered_by(state, id, ask.table, ask.columns)
+  (ask.kind, action) is (:create | :replace, :approve) and any id: Text {
+    not concerns(ask, id) and is_covered_by(state, id, ask.table, ask.columns)
   }
 }
 
@@ -287,7 +358,7 @@ pub fn decide(edit state: State, tx: Tx, id: Str, action: Action) {
 
   claim if fails Refusal.covered(other) {
     (old state).proposals.row(id) is some(Proposal { ask, .. })
-      and other != ask.index_id
+      and not concerns(ask, other)
       and is_covered_by(old state, other, ask.table, ask.columns)
       and is_oldest_cover(old state, other, ask.table, ask.columns, ask.index_ids())
   }
@@ -296,6 +367,7 @@ pub fn decide(edit state: State, tx: Tx, id: Str, action: Action) {
     (old state).tables.row(was.ask.table) is some(before)
       and state.tables.row(was.ask.table) is some(after)
       and after.used_bytes == before.used_bytes + change_in_space(was.ask, action)
+      and after == Table { ..before, used_bytes: after.used_bytes }
   }
 
   claim if succeeds and (old state).proposals.row(id) is some(was) {
@@ -303,10 +375,32 @@ pub fn decide(edit state: State, tx: Tx, id: Str, action: Action) {
       == (state.indexes.row(was.ask.index_id) is some(index) and index.stage is not :drop_approved)
   }
 
+  // Nothing that has happened since its approval keeps an owner from closing a proposal.
+  claim if (old state).proposals.row(id) is some(Proposal { ask, status: :approved, .. })
+      and (old state).tables.row(ask.table)?.owner == tx.user_id
+      and action is :finish | :cancel {
+    succeeds
+  }
+
+  // A replacement never leaves a table with neither its new index nor its old ones, or with both.
+  claim if succeeds and (old state).proposals.row(id) is some(Proposal { ask, .. }) {
+    every replaced in ask.replaces {
+      (old state).indexes.row(replaced.id) is some(was) and match action {
+        :approve => state.indexes.row(replaced.id) == Index { ..was, stage: :drop_approved }
+          and state.indexes.row(ask.index_id)?.stage == Stage.approved
+        :finish => state.indexes.row(replaced.id) is none
+          and state.indexes.row(ask.index_id)?.stage == Stage.built
+        :reject | :cancel => state.indexes.row(ask.index_id) is none
+          and state.indexes.row(replaced.id) == Index { ..was, stage: :built, replaced_by: none }
+      }
+    }
+  }
+
   // It gives the status that was asked for, adds that to the record, and changes nothing else.
   claim if succeeds and (old state).proposals.row(id) is some(was) {
     state.proposals.row(id) is some(now)
       and now.ask == was.ask
+      and ((old state).agrees_with(was) and state.agrees_with(now))
       and (action, now.status) is (:approve, :approved)
         | (:reject, :rejected)
         | (:cancel, :canceled)
@@ -314,12 +408,15 @@ pub fn decide(edit state: State, tx: Tx, id: Str, action: Action) {
       and now.decisions
         == was.decisions + [Decision { status: now.status, by: tx.user_id, at: tx.now }]
       and state.proposals.differs_only_at((old state).proposals, id)
-      and state.indexes.differs_only_at((old state).indexes, was.ask.index_id)
+      and leaves_other_indexes(old state, state, was.ask)
       and state.tables.differs_only_at((old state).tables, was.ask.table)
       and identical(state.developers, (old state).developers)
   }
 
   claim if fails { identical(state, old state) }
+
+  claim if is_sound(old state) { is_sound(state) }
+  claim keeps_totals(old state, state)
 
   // The checks on the stored rows, here and in the helpers, never stop an owner.
   claim before damaged(_) { not is_sound(old state) }
@@ -364,7 +461,51 @@ fn space_held(proposal: Proposal) -> Int {
 
 // Leaves each index that a proposal replaces as its status says.
 fn move_old_indexes(edit state: State, proposal: Proposal) {
-  for replaced in proposal.ask.replaces {
+  proved require every replaced in proposal.ask.replaces {
+    state.indexes.row(replaced.id) is some(index)
+      and index.table == proposal.ask.table
+      and charge(index, index.table) == replaced.size_bytes
+  }
+
+  claim identical(state, State { ..old state, indexes: state.indexes })
+  claim every replaced in proposal.ask.replaces {
+    state.indexes.row(replaced.id) == proposal.expected_old_index(replaced)
+  }
+
+  claim every id: Text {
+    is_replaced(proposal.ask, id) or state.indexes.row(id) == (old state).indexes.row(id)
+  }
+
+  claim every name: Text {
+    state.indexes.sum_change((old state).indexes, index => charge(index, name))
+      == if proposal.status is :done and name == proposal.ask.table {
+        -old_total(proposal.ask)
+      } else {
+        0
+      }
+  }
+
+  claim state.indexes.rows_with(it => it.table, proposal.ask.table).size()
+    <= (old state).indexes.rows_with(it => it.table, proposal.ask.table).size()
+
+  for at, replaced in proposal.ask.replaces {
+    invariant every name: Text {
+      state.indexes.sum_change((old state).indexes, index => charge(index, name))
+        == if proposal.status is :done and name == proposal.ask.table {
+          -proposal.ask.replaces[..at].sum(it => it.size_bytes)
+        } else {
+          0
+        }
+    }
+
+    invariant state.indexes.rows_with(it => it.table, proposal.ask.table).size()
+      <= (old state).indexes.rows_with(it => it.table, proposal.ask.table).size()
+
+    invariant every later in at..proposal.ask.replaces.size {
+      state.indexes.row(proposal.ask.replaces[later].id)
+        == (old state).indexes.row(proposal.ask.replaces[later].id)
+    }
+
     set_index(edit state, replaced.id, proposal.expected_old_index(replaced))
   }
 }

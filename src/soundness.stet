@@ -1,6 +1,6 @@
 // What's true of the stored rows as a whole. `State.rules` proves that every change keeps it true,
 // so it holds of any data that this service has saved. None of this runs.
-import ./state { Index, Proposal, State }
+import ./state { Ask, Index, OldIndex, Proposal, State }
 
 pub spec fn is_sound(state: State) -> Bool {
   refers_to_real_rows(state)
@@ -26,10 +26,21 @@ spec fn refers_to_real_rows(state: State) -> Bool {
     }
 }
 
+pub spec fn is_replaced(ask: Ask, index_id: Str) -> Bool {
+  any replaced in ask.replaces { replaced.id == index_id }
+}
+
+// Whether a proposal would create, drop or replace this index.
+pub spec fn concerns(ask: Ask, index_id: Str) -> Bool {
+  ask.index_id == index_id or is_replaced(ask, index_id)
+}
+
+pub spec fn old_total(ask: Ask) -> Int { ask.replaces.sum(it => it.size_bytes) }
+
 spec fn is_open_for(state: State, id: Str, index_id: Str) -> Bool {
   state.proposals.row(id) is some(proposal)
     and proposal.status is :pending | :approved
-    and proposal.ask.index_id == index_id
+    and concerns(proposal.ask, index_id)
 }
 
 // This is README.md's table of stages, worded apart from `stage_for`.
@@ -37,17 +48,38 @@ spec fn matches(index: Index, proposal: Proposal) -> Bool {
   index.table == proposal.ask.table
     and index.columns == proposal.ask.columns
     and index.size_bytes == proposal.ask.size_bytes
-    and (proposal.ask.kind, proposal.status, index.stage) is (:create, :pending, :proposed)
-      | (:create, :approved, :approved)
+    and (proposal.ask.kind, proposal.status, index.stage) is (
+      :create | :replace,
+      :pending,
+      :proposed,
+    )
+      | (:create | :replace, :approved, :approved)
       | (:drop, :pending, :drop_proposed)
       | (:drop, :approved, :drop_approved)
+    and index.replaced_by is none
+    and if index.stage is :approved {
+      // So with its old indexes, it holds their total or its own size, whichever is larger.
+      index.size_bytes - index.reused_bytes == max(index.size_bytes - old_total(proposal.ask), 0)
+    }
 }
 
-// What an owner approves or finishes is the index that the proposal shows them.
+spec fn matches_old(index: Index, proposal: Proposal, replaced: OldIndex) -> Bool {
+  index.table == proposal.ask.table
+    and index.columns == replaced.columns
+    and index.size_bytes == replaced.size_bytes
+    and (proposal.status, index.stage) is (:pending, :drop_proposed) | (:approved, :drop_approved)
+    and index.replaced_by == proposal.ask.index_id
+}
+
+// What an owner approves or finishes is the indexes that the proposal shows them.
 spec fn open_proposals_match(state: State) -> Bool {
   every id: Text {
     if state.proposals.row(id) is some(proposal) and proposal.status is :pending | :approved {
-      state.indexes.row(proposal.ask.index_id) is some(index) and matches(index, proposal)
+      state.indexes.row(proposal.ask.index_id) is some(index)
+        and matches(index, proposal)
+        and every replaced in proposal.ask.replaces {
+          state.indexes.row(replaced.id) is some(row) and matches_old(row, proposal, replaced)
+        }
     }
   }
 }
@@ -55,10 +87,8 @@ spec fn open_proposals_match(state: State) -> Bool {
 spec fn has_one_open_proposal_each(state: State) -> Bool {
   every id: Text {
     every other: Text {
-      if state.proposals.row(id) is some(proposal)
-          and is_open_for(state, id, proposal.ask.index_id)
-          and is_open_for(state, other, proposal.ask.index_id) {
-        id == other
+      every index_id: Text {
+        if is_open_for(state, id, index_id) and is_open_for(state, other, index_id) { id == other }
       }
     }
   }
@@ -74,9 +104,13 @@ spec fn no_index_is_stuck(state: State) -> Bool {
   }
 }
 
-// An index takes space from its approval until its drop is done.
-spec fn charge(index: Index, table: Str) -> Int {
-  if index.table == table and index.stage is not :proposed { index.size_bytes } else { 0 }
+// An index takes space from its approval until its drop is done, apart from what it reuses.
+pub spec fn charge(index: Index, table: Str) -> Int {
+  if index.table == table and index.stage is not :proposed {
+    index.size_bytes - index.reused_bytes
+  } else {
+    0
+  }
 }
 
 spec fn space_taken(state: State, name: Str) -> Int {

@@ -4,7 +4,7 @@ import server/saved_state { Tx }
 import server/store
 import ./columns { are_visible, begins_with, Columns, match_start_of }
 import ./lifecycle { Kind, Stage, stage_for, Status }
-import ./soundness { is_sound }
+import ./soundness { charge, concerns, is_sound }
 
 pub const developer_role = 0
 pub const admin_role = 1
@@ -86,12 +86,18 @@ pub data Ask {
   replaces: OldIndexes = [],
 } where (kind is :replace) == (replaces.size > 0)
 
-pub fn Ask.is_about(self, index_id: Str) -> Bool {
+fn Ask.is_about(self, index_id: Str) -> Bool {
+  claim result == concerns(self, index_id)
+
   @index_id == index_id or @replaces.any(it => it.id == index_id)
 }
 
 // The ids of all the indexes that it's about.
-pub fn Ask.index_ids(self) -> List<Text> { [@index_id] + @replaces.map(it => it.id) }
+pub fn Ask.index_ids(self) -> List<Text> {
+  claim every id: Text { result.has(id) == concerns(self, id) }
+
+  [@index_id] + @replaces.map(it => it.id)
+}
 
 pub fn Ask.replaced_bytes(self) -> Int { @replaces.sum(it => it.size_bytes) }
 
@@ -237,18 +243,15 @@ pub State is saved_state.Stored {
     proved require kept_own_proposals
 
     // No table can be over its budget, by its type. This rule keeps the amount honest.
-    space_adds_up = indexes.totals_match(
-      before.indexes,
-      key: index => index.table,
-      amount: index => if index.stage is :proposed {
-        0
-      } else {
-        index.size_bytes - index.reused_bytes
-      },
-      totals: tables,
-      totals_before: before.tables,
-      total: table => table.used_bytes,
+    space_adds_up = tables.all_changes(
+      before.tables,
+      (name, _, _) => after.keeps_total(name, before),
     )
+      and indexes.all_changes(before.indexes, (_, was, now) => {
+        if was is some(index) and not after.keeps_total(index.table, before) { return false }
+        index = now else return true
+        after.keeps_total(index.table, before)
+      })
 
     kept_space_adds_up =
       tx.keeps_rule("a table uses the space of its approved and built indexes", space_adds_up)
@@ -381,6 +384,28 @@ pub fn State.agrees_with(self, proposal: Proposal) -> Bool {
     and proposal.ask.replaces.all(it => @indexes.get(it.id) == proposal.expected_old_index(it))
 }
 
+// Whether a table's `used_bytes` has moved by as much as the space of its indexes. This stands in
+// for `totals_match`, which a proof can't follow through the loop over a replacement's indexes.
+fn State.keeps_total(self, name: Str, before: State) -> Bool {
+  claim if @indexes.sum_change(before.indexes, index => charge(index, name)) is some(change) {
+    result
+      == (change
+        == (@tables.row(name)?.used_bytes else 0) - (before.tables.row(name)?.used_bytes else 0))
+  }
+
+  change = @indexes.total_change(before.indexes, index => {
+    if index.table == name and index.stage is not :proposed {
+      index.size_bytes - index.reused_bytes
+    } else {
+      0
+    }
+  })
+
+  change == i128(@used_bytes(name) - before.used_bytes(name))
+}
+
+fn State.used_bytes(self, table: Str) -> Int { @tables.get(table)?.used_bytes else 0 }
+
 fn State.has_changed_proposal_for(
   self,
   index_id: Str,
@@ -408,8 +433,10 @@ pub spec fn is_covered_by(state: State, id: Str, table: Str, wanted: Columns) ->
   state.indexes.row(id) is some(index) and covers(index, table, wanted)
 }
 
-pub spec fn is_covered(state: State, table: Str, wanted: Columns) -> Bool {
-  any id: Text { is_covered_by(state, id, table, wanted) }
+pub spec fn is_covered(state: State, table: Str, wanted: Columns, other_than: [Text]) -> Bool {
+  any id: Text {
+    not other_than.has(id) and is_covered_by(state, id, table, wanted)
+  }
 }
 
 fn Index.covers(self, other: Index) -> Bool {

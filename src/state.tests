@@ -134,6 +134,15 @@ test "a table uses the space of its approved and built indexes" {
     == "a table uses the space of its approved and built indexes"
 }
 
+test "a table's total can't move without its indexes, or stay when one goes" {
+  rule = "a table uses the space of its approved and built indexes"
+  expect broken_rule("ann", state => state.edit_table(it => { it.used_bytes = 1 })) == rule
+  expect broken_rule_from(built_state(), "ann", state => state.indexes.remove("wide")) == rule
+  expect broken_rule("ann", state => {
+    state.indexes.insert("new", Index { ..index_on(["age"]), stage: :built })
+  }) == rule
+}
+
 const approved_uncovered_rule = "an index isn't approved while another covers it"
 
 test "an index isn't approved while another covers it" {
