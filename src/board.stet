@@ -1,8 +1,10 @@
 // What developers and owners do, as changes to a State. Nothing here knows about HTTP.
 import server/saved_state { Tx }
-import ./columns { begins_with, Columns, NewColumns }
+import ./columns { begins_with, Columns, match_start_of, NewColumns }
 import ./lifecycle { Action, Kind, Stage, stage_for, Status }
-import ./soundness { charge, concerns, is_replaced, is_sound, old_total }
+import ./soundness {
+  charge, concerns, is_replaced, is_sound, old_total, space_taken_is_never_negative,
+}
 import ./state {
   Ask, Decision, developer_role, Index, IndexSize, is_covered, is_covered_by, max_indexes_per_table,
   max_pending_per_developer, max_replaced, OldIndex, OldIndexes, Proposal, State, Table,
@@ -62,10 +64,23 @@ pub fn find_cover(state: State, table: Str, wanted: Columns, other_than: [Text])
   none
 }
 
+spec fn is_redundant(state: State, id: Str, table: Str, columns: Columns) -> Bool {
+  state.indexes.row(id) is some(index)
+    and index.table == table
+    and index.stage is :built
+    and match_start_of(index.columns, columns)
+}
+
 // Returns the ids of the table's built indexes that these columns cover, oldest first.
 pub fn find_redundant(state: State, table: Str, columns: Columns) -> List<Text> {
+  claim every id: Text { result.has(id) == is_redundant(state, id, table, columns) }
+
   var ids = List<Text>()
   for row in state.indexes.all_with_key(it => it.table, table) {
+    invariant every id: Text {
+      if is_redundant(state, id, table, columns) { ids.has(id) or _rest.rows_left().has(id) }
+    }
+
     index = row.value()
     if index.stage is :built and begins_with(columns, index.columns) { ids.push(row.key()) }
   }
@@ -441,10 +456,16 @@ pub fn decide(edit state: State, tx: Tx, id: Str, action: Action) {
   free_bytes = table.budget_bytes - table.used_bytes
   if needed_bytes > free_bytes { fail Refusal.over_budget(needed_bytes, free_bytes) }
 
-  table.used_bytes += needed_bytes
-  state.tables.put(ask.table, table)
   set_index(edit state, ask.index_id, decided.expected_index())
   move_old_indexes(edit state, decided)
+
+  // Freeing space never takes the total below zero, which would panic.
+  prove if is_sound(old state) { table.used_bytes + needed_bytes >= 0 } by {
+    space_taken_is_never_negative(state, ask.table)
+  }
+
+  table.used_bytes += needed_bytes
+  state.tables.put(ask.table, table)
   state.proposals.put(id, decided)
 }
 

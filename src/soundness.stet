@@ -140,3 +140,10 @@ pub proof fn space_can_be_given_back(state: State, id: Str, name: Str) {
   prove space_taken(state, name) == rows.entry_list().sum(entry => charge(entry.value, name))
   prove state.indexes.row(id) == rows.get(id)
 }
+
+pub proof fn space_taken_is_never_negative(state: State, name: Str) {
+  claim space_taken(state, name) >= 0
+
+  prove space_taken(state, name)
+    == state.indexes.contents().entry_list().sum(entry => charge(entry.value, name))
+}
