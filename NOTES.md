@@ -1,24 +1,25 @@
 # Notes
 
 ## Open questions about the spec
-None.
+- **What should happen when an index's real size doesn't fit in the budget?** The ticket on real sizes lets one be larger than its estimate, and doesn't say. Recording it would break rule 1, so marking it done gets 409 `over_budget` and changes nothing. The owner can send it again once there's room, or cancel. They can also mark it done without a size, which keeps rule 15, but the index then keeps its estimate for good.
 
 ## Rules that must always hold
-1. A table is never over its budget, even when two approvals arrive together.
+1. A table is never over its budget, even when two approvals or real sizes arrive together.
 2. The space that a table is said to use is the sum of its approved and built indexes. A drop frees its space only when it's marked done. An approved replacement and its old indexes count once, as the old ones' total or the new size, whichever is larger.
 3. Nobody can propose an index that a pending, approved or built one covers, and the refusal names that index. A rejected index, or one that's approved for dropping, covers nothing. The one exception is that the indexes which a proposal replaces never count as cover against it.
 4. Only a table's owner approves, rejects, cancels or finishes its proposals.
-5. A proposal is decided once, is done only after it's approved, and never changes what it asks for.
+5. A proposal is decided once, is done only after it's approved, and never changes what it asks for, including its estimate. Nor does its real size change once that's recorded.
 6. Only the administrator registers developers, tables, owners and budgets.
 7. Whatever the service has acknowledged survives a crash.
-8. An index has the table, columns and size that were proposed, and changes only along with a proposal. It has one open proposal, or none if it's simply built.
+8. An index has the table and columns that were proposed. It has its estimated size, unless it's given a real one as it's marked done, which is the one time that its size can change. It changes only along with a proposal. It has one open proposal, or none if it's simply built.
 9. A proposal records who made it and each decision, and when. That record is only ever added to.
 10. Developers and tables are never removed, and a table's owner is a registered developer.
 11. A token is shown once, to the administrator, and only its hash is saved. No other developer can tell that it was replaced or revoked.
 12. No index is approved while another on its table covers it, even when requests arrive together. Cover means what it does in rule 3, and an index never covers itself.
 13. An owner's approval of a pending proposal is refused only for cover or for the budget, and a refusal changes nothing.
 14. A replacement is all or nothing, even across a crash. Its old indexes go exactly when its new one is built, and if it's rejected or canceled they're all built as before.
-15. An approved replacement can always be marked done or canceled, whatever else has been approved since.
+15. An approved replacement can always be marked done or canceled, whatever else has been approved since. Only a real size that would break rule 1 is refused, and it can still be marked done without one.
+16. When a built index goes, the size that it was shown with stops counting toward `used_bytes`, no more and no less.
 
 ## Other rules
 - The administrator isn't a developer, and can't propose or decide. They can give a table a new owner, who takes over its open proposals.
@@ -41,7 +42,9 @@ None.
 - Approving a replacement needs only its growth, if it has any. Space that it saves is freed when it's done.
 - A replacement's new index counts toward both quotas, and its old ones count until they're gone. So a full table has to drop an index before it can replace one.
 - `makes_redundant` lists only indexes at the stage `built`, so never the ones that an open proposal would drop or replace.
-- Sizes are whole bytes, up to 10^15. An index has at least 1, and a budget may be 0. An index keeps its estimated size once it's built.
+- Sizes are whole bytes, up to 10^15. An index has at least 1, and a budget may be 0.
+- Marking a proposal done is checked for its body's form, its owner, its status, a real size on a drop and the budget, in that order. An `actual_bytes` of null gets 400, like any other value that isn't a size.
+- A real size needs only what it has beyond the space that's already held for the proposal, and that's what `over_budget` gives as the bytes needed.
 - An index that wouldn't fit can still be proposed. Its approval is refused, and it stays pending.
 - A budget can't be lowered below what the table uses.
 - Canceling an approved drop makes the index cover again, even if an equal one was proposed or approved meanwhile. That one stays, but if it's still pending, it can't be approved while it's covered.
