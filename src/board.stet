@@ -21,6 +21,7 @@ pub type Refusal =
   | no_such_proposal
   | not_the_owner
   | wrong_status(Status)
+  | drop_has_no_size
   | over_budget(needed_bytes: Int, free_bytes: Int)
 
 // ## Cover
@@ -148,7 +149,7 @@ spec fn is_new_proposal(
   replaced_ids: [Text],
 ) -> Bool {
   before.proposals.row(id) is none
-    and after.proposals.row(id) is some(Proposal { ask, status: :pending, decisions: [] })
+    and after.proposals.row(id) is some(Proposal { ask, status: :pending, decisions: [], .. })
     and (ask.kind == kind and ask.index_id == index_id)
     and (ask.table == index.table
       and ask.columns == index.columns
@@ -327,14 +328,16 @@ pub fn propose_drop(edit state: State, edit tx: Tx, index_id: Str) -> Text {
 // ## Deciding
 
 // How an action changes the space that a table uses. A drop frees nothing until it's done, and nor
-// does a replacement.
-spec fn change_in_space(ask: Ask, action: Action) -> Int {
+// does a replacement. A real size takes the place of all that was held for the proposal.
+spec fn change_in_space(ask: Ask, action: Action, actual_bytes: IndexSize?) -> Int {
+  built_bytes = actual_bytes else ask.size_bytes
   match (ask.kind, action) {
     (:create, :approve) => ask.size_bytes
+    (:create, :finish) => built_bytes - ask.size_bytes
     (:create, :cancel) | (:drop, :finish) => -ask.size_bytes
     (:replace, :approve) => max(ask.size_bytes - old_total(ask), 0)
     (:replace, :cancel) => -max(ask.size_bytes - old_total(ask), 0)
-    (:replace, :finish) => -max(old_total(ask) - ask.size_bytes, 0)
+    (:replace, :finish) => built_bytes - max(old_total(ask), ask.size_bytes)
     _ => 0
   }
 }
@@ -354,7 +357,10 @@ spec fn approves_covered(state: State, ask: Ask, action: Action) -> Bool {
   }
 }
 
-pub fn decide(edit state: State, tx: Tx, id: Str, action: Action) {
+// `actual_bytes` is the real size of a new index that's being marked done.
+pub fn decide(edit state: State, tx: Tx, id: Str, action: Action, actual_bytes: IndexSize? = none) {
+  require actual_bytes is none or action is :finish
+
   // The stored rules would all hold if every decision were refused, so this says when one isn't.
   claim succeeds
     == ((old state).proposals.row(id) is some(was)
@@ -362,7 +368,8 @@ pub fn decide(edit state: State, tx: Tx, id: Str, action: Action) {
       and table.owner == tx.user_id
       and was.status == (if action is :approve | :reject { Status.pending } else { :approved })
       and not approves_covered(old state, was.ask, action)
-      and table.used_bytes + change_in_space(was.ask, action) <= table.budget_bytes)
+      and (actual_bytes is none or was.ask.kind is not :drop)
+      and table.used_bytes + change_in_space(was.ask, action, actual_bytes) <= table.budget_bytes)
 
   // An owner is told of cover just when there is some, whether or not the index would fit.
   claim (fails Refusal.covered(_))
@@ -381,7 +388,7 @@ pub fn decide(edit state: State, tx: Tx, id: Str, action: Action) {
   claim if succeeds and (old state).proposals.row(id) is some(was) {
     (old state).tables.row(was.ask.table) is some(before)
       and state.tables.row(was.ask.table) is some(after)
-      and after.used_bytes == before.used_bytes + change_in_space(was.ask, action)
+      and after.used_bytes == before.used_bytes + change_in_space(was.ask, action, actual_bytes)
       and after == Table { ..before, used_bytes: after.used_bytes }
   }
 
@@ -390,10 +397,12 @@ pub fn decide(edit state: State, tx: Tx, id: Str, action: Action) {
       == (state.indexes.row(was.ask.index_id) is some(index) and index.stage is not :drop_approved)
   }
 
-  // Nothing that has happened since its approval keeps an owner from closing a proposal.
+  // Nothing that has happened since its approval keeps an owner from closing a proposal, unless
+  // they say that its index is larger than was approved.
   claim if (old state).proposals.row(id) is some(Proposal { ask, status: :approved, .. })
       and (old state).tables.row(ask.table)?.owner == tx.user_id
-      and action is :finish | :cancel {
+      and action is :finish | :cancel
+      and (if actual_bytes is some(size) { ask.kind is not :drop and size <= ask.size_bytes }) {
     succeeds
   }
 
@@ -414,7 +423,7 @@ pub fn decide(edit state: State, tx: Tx, id: Str, action: Action) {
   // It gives the status that was asked for, adds that to the record, and changes nothing else.
   claim if succeeds and (old state).proposals.row(id) is some(was) {
     state.proposals.row(id) is some(now)
-      and now.ask == was.ask
+      and (now.ask == was.ask and now.actual_bytes == actual_bytes)
       and ((old state).agrees_with(was) and state.agrees_with(now))
       and (action, now.status) is (:approve, :approved)
         | (:reject, :rejected)
@@ -440,6 +449,7 @@ pub fn decide(edit state: State, tx: Tx, id: Str, action: Action) {
   var table = state.tables.get(proposal.ask.table) else damaged("a table is never removed")
   if table.owner != tx.user_id { fail Refusal.not_the_owner }
   if proposal.status != action.needs { fail Refusal.wrong_status(proposal.status) }
+  if actual_bytes is not none and proposal.ask.kind is :drop { fail Refusal.drop_has_no_size }
 
   if not state.agrees_with(proposal) { damaged("an open proposal agrees with its indexes") }
 
@@ -451,7 +461,8 @@ pub fn decide(edit state: State, tx: Tx, id: Str, action: Action) {
   }
 
   decision = Decision { status: action.leaves, by: tx.user_id, at: tx.now }
-  decided = Proposal { ask, status: action.leaves, decisions: proposal.decisions + [decision] }
+  decisions = proposal.decisions + [decision]
+  decided = Proposal { ask, status: action.leaves, decisions, actual_bytes }
   needed_bytes = space_held(decided) - space_held(proposal)
   free_bytes = table.budget_bytes - table.used_bytes
   if needed_bytes > free_bytes { fail Refusal.over_budget(needed_bytes, free_bytes) }

@@ -69,7 +69,10 @@ data Request {
   creates: Bool = true,
   drops: List<Text> = [],
   status: Text = "pending",
+  real_size: Int? = none,
 }
+
+fn Request.built_size(self) -> Int { @real_size else @size }
 
 data Model { requests: List<Request> = [] }
 
@@ -83,11 +86,13 @@ fn Model.indexes(self, statuses: [Str]) -> List<Request> {
 
 // An approved replacement holds its old indexes' total or its own size, whichever is larger.
 fn Model.growth(self, request: Request) -> Int {
-  max(request.size - @requests.filter(it => request.drops.has(it.id)).sum(it => it.size), 0)
+  old_total = @requests.filter(it => request.drops.has(it.id)).sum(it => it.built_size())
+  max(request.size - old_total, 0)
 }
 
 fn Model.used(self) -> Int {
-  @indexes(["done"]).sum(index => index.size) + @indexes(["approved"]).sum(index => @growth(index))
+  @indexes(["done"]).sum(index => index.built_size())
+    + @indexes(["approved"]).sum(index => @growth(index))
 }
 
 fn Model.cover(self, request: Request) -> Text? {
@@ -122,6 +127,7 @@ type Step =
   | drop(u8)
   | act(u8, Action)
   | carry_out(u8)
+  | carry_out_at(u8, size: u8)
 
 fn Model.pick(self, number: u8) -> Int? {
   if @requests.is_empty() { none } else { Int(number) % @requests.size }
@@ -190,6 +196,24 @@ fn act_in_both(edit state: State, edit model: Model, at: Int, action: Action) {
   model.requests[at].status = status
 }
 
+fn finish_in_both(edit state: State, edit model: Model, at: Int, size: IndexSize) {
+  tx = tx_for(state, "ann")
+  request = model.requests[at]
+  var finished = copy model
+  finished.requests[at] = Request { ..request, status: "done", real_size: size }
+  if request.status != "approved" {
+    expect decide(edit state, tx, request.id, :finish, size) fails :wrong_status(_)
+  } else if not request.creates {
+    expect decide(edit state, tx, request.id, :finish, size) fails :drop_has_no_size
+  } else if finished.used() > 100 {
+    expect decide(edit state, tx, request.id, :finish, size) fails e
+      and e == :over_budget(finished.used() - model.used(), 100 - model.used())
+  } else {
+    decide(edit state, tx, request.id, :finish, size)
+    model = finished
+  }
+}
+
 // This leaves two indexes to replace.
 const two_built: List<Step> = [
   :propose(:ab, false),
@@ -217,11 +241,18 @@ test "the board agrees with a plain list of proposals" (steps: List<Step>, start
       :carry_out(number) => for action in [Action.approve, :finish] {
         act_in_both(edit state, edit model, model.pick(number) else break, action)
       }
+      :carry_out_at(number, size) => {
+        at = model.pick(number) else continue
+        act_in_both(edit state, edit model, at, :approve)
+        finish_in_both(edit state, edit model, at, 1 + Int(size) % 100)
+      }
     }
 
     expect state.tables.get("people")?.used_bytes == model.used()
     expect state.indexes.all().keys()
       == model.indexes(["pending", "approved", "done"]).map(it => it.id)
+    expect state.indexes.all().values().map(it => Int(it.size_bytes))
+      == model.indexes(["pending", "approved", "done"]).map(it => it.built_size())
     expect state.proposals.all().values().map(it => "{it.status}")
       == model.requests.map(it => it.status)
   }

@@ -79,7 +79,7 @@ pub data ProposalView is Json {
 }
 
 pub fn proposal_view(state: State, id: Str) -> ProposalView {
-  Proposal { ask, status, decisions } =
+  Proposal { ask, status, decisions, .. } =
     state.proposals.get(id) else fail error.not_found("There is no such proposal.")
 
   // It may have become covered since it was proposed, and then it can't be approved.
@@ -142,6 +142,7 @@ fn refuse(state: State, refusal: Refusal) -> Response {
     :no_such_proposal => error.not_found("There is no such proposal.")
     :not_the_owner => error.forbidden("Only the table's owner can do that.", code: "not_the_owner")
     :wrong_status(status) => error.conflict("The proposal is {status}.", code: "wrong_status")
+    :drop_has_no_size => error.bad_request("A drop builds nothing, so it takes no actual_bytes.")
     :over_budget(needed_bytes, free_bytes) => error.conflict(
       "The index needs {needed_bytes} bytes, and the table has {free_bytes} free.",
       code: "over_budget",

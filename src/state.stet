@@ -104,7 +104,12 @@ pub fn Ask.replaced_bytes(self) -> Int { @replaces.sum(it => it.size_bytes) }
 // Who gave a proposal a status, and when.
 pub data Decision { status: Status, by: Text, at: Moment }
 
-pub data Proposal { ask: Ask, status: Status = :pending, decisions: List<Decision> = [] }
+pub data Proposal {
+  ask: Ask,
+  status: Status = :pending,
+  decisions: List<Decision> = [],
+  actual_bytes: IndexSize? = none,  // the new index's real size, if its owner gave one
+} where actual_bytes is none or (status is :done and ask.kind is not :drop)
 
 // The index as this proposal leaves it, or none if that's gone.
 pub fn Proposal.expected_index(self) -> Index? {
@@ -112,7 +117,7 @@ pub fn Proposal.expected_index(self) -> Index? {
   Index {
     table: @ask.table,
     columns: @ask.columns,
-    size_bytes: @ask.size_bytes,
+    size_bytes: @actual_bytes else @ask.size_bytes,
     stage,
     reused_bytes: if stage is :approved { min(@ask.size_bytes, @ask.replaced_bytes()) } else { 0 },
   }
@@ -307,14 +312,19 @@ pub State is saved_state.Stored {
     kept_index_follows = tx.keeps_rule("an index follows its proposal", index_follows)
     proved require kept_index_follows
 
+    // As an index is built, the rule above gives it the size that its proposal records.
     index_is_fixed = indexes.all_changes(before.indexes, (_, was, now) => {
       (some(earlier), some(later)) = (was, now) else return true
       Index { stage, replaced_by, reused_bytes, .. } = later
-      later == Index { ..earlier, stage, replaced_by, reused_bytes }
+      is_being_built = (earlier.stage, stage) is (:approved, :built)
+      size_bytes = if is_being_built { later.size_bytes } else { earlier.size_bytes }
+      later == Index { ..earlier, size_bytes, stage, replaced_by, reused_bytes }
     })
 
-    kept_index_is_fixed =
-      tx.keeps_rule("an index keeps its table, its columns and its size", index_is_fixed)
+    kept_index_is_fixed = tx.keeps_rule(
+      "an index keeps its table, its columns and, except as it's built, its size",
+      index_is_fixed,
+    )
     proved require kept_index_is_fixed
 
     has_proposal =

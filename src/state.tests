@@ -258,9 +258,11 @@ test "a new index is the one that its proposal asks for" {
   }) == "an index follows its proposal"
 }
 
+const index_is_fixed_rule =
+  "an index keeps its table, its columns and, except as it's built, its size"
+
 test "an index keeps its table, its columns and its size" {
-  expect broken_rule("ann", state => state.rewrite_index("wide"))
-    == "an index keeps its table, its columns and its size"
+  expect broken_rule("ann", state => state.rewrite_index("wide")) == index_is_fixed_rule
 }
 
 fn built_state() -> State {
@@ -438,6 +440,61 @@ test "a proposal can't be saved with an old index twice" {
   wide = OldIndex { id: "wide", columns: ["surname", "city"], size_bytes: 60 }
   expect OldIndexes.of([wide, OldIndex { ..wide, id: "other" }]) is not none
   expect OldIndexes.of([wide, OldIndex { ..wide, id: "other" }, wide]) is none
+}
+
+// Changes the size of the sample's index, which has to take space, and its table's total with it.
+fn State.resize_index(edit self, size_bytes: IndexSize) {
+  @edit_index("wide", it => { it.size_bytes = size_bytes })
+  @edit_table(it => { it.used_bytes = size_bytes })
+}
+
+fn State.force_real_size(edit self, actual_bytes: IndexSize?, size_bytes: IndexSize) {
+  @edit_proposal("wide", it => { it.actual_bytes = actual_bytes })
+  @resize_index(size_bytes)
+}
+
+test "an index is built at the real size that its proposal records, or else at its estimate" {
+  (actual_bytes, size_bytes) = (each<IndexSize?>(none, 45, 70), each<IndexSize>(45, 60, 70))
+  is_right = size_bytes == (actual_bytes else 60)
+  rule: Text? = if is_right { none } else { "an index follows its proposal" }
+  expect broken_rule_from(approved_state(), "ann", state => {
+    state.force_finish()
+    state.force_real_size(actual_bytes, size_bytes)
+  }) == rule
+}
+
+test "a table counts a real size in place of the estimate" {
+  expect broken_rule_from(approved_state(), "ann", state => {
+    state.force_finish()
+    state.force_real_size(45, 45)
+    state.edit_table(it => { it.used_bytes = 60 })
+  }) == "a table uses the space of its approved and built indexes"
+}
+
+test "a real size can't be added, changed or erased once its proposal is done" {
+  (first, second) = each<(IndexSize?, IndexSize?)>((none, 45), (45, 50), (45, none))
+  var done = built_state()
+  done.force_real_size(first, first else 60)
+  expect broken_rule_from(done, "ann", state => state.force_real_size(second, second else 60))
+    == "a proposal moves forward a step at a time, and asks for the same thing"
+}
+
+test "an index's size can't change before it's built, or afterward" {
+  before = match each(0..3) {
+    0 => approved_state()
+    1 => built_state()
+    else => dropping_state()
+  }
+
+  expect broken_rule_from(before, "ann", state => state.resize_index(45)) == index_is_fixed_rule
+  expect broken_rule_from(built_state(), "ann", state => {
+    state.force_drop("drop")
+    state.edit_proposal("drop", it => {
+      it.ask = Ask { ..it.ask, size_bytes: 45, proposer: "ann" }
+    })
+
+    state.resize_index(45)
+  }) == index_is_fixed_rule
 }
 
 test "a developer's 101st pending index is over the quota" {
