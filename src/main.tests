@@ -972,6 +972,175 @@ test "of two replacements whose approvals arrive together, only the one that fit
   })
 }
 
+// ## Real sizes
+
+fn after_approval(owner: TestClient, id: Str) -> Text {
+  succeeds_in(owner, id, ["approve"])
+  id
+}
+
+fn finish_with(client: TestClient, id: Str, body: Str) -> Reply {
+  client.post("/proposals/{id}/done", body)
+}
+
+fn finish_at(client: TestClient, id: Str, actual_bytes: Int) -> Reply {
+  finish_with(client, id, json.object().put("actual_bytes", actual_bytes).finish())
+}
+
+// Each index's stage and size, oldest first.
+fn sizes() -> Text {
+  indexes = json.decode<List<ShownIndex>>(admin().get("/tables/people/indexes").json_at("items"))
+  indexes.map(it => "{it.stage} {it.size_bytes}").join(", ")
+}
+
+test "a real size that's under the estimate is shown, and frees the difference" {
+  with_board(budget_bytes: 1_000, (ann, bo) => {
+    id = after_approval(ann, proposed(bo, ["surname", "city"], 700))
+    done = finish_at(ann, id, 450)
+    expect done.status() == 200 and done.text_at("status") == "done"
+    expect done.int_at("size_bytes") == 700 and done.int_at("actual_bytes") == 450
+    expect sizes() == "built 450" and used_bytes() == 450
+
+    refusal = propose(bo, ["surname"], 100)
+    expect is_covered_by(refusal, id) and refusal.int_at("covered_by.size_bytes") == 450
+    _ = after_approval(ann, proposed(bo, ["email"], 400))
+    expect used_bytes() == 850
+  })
+}
+
+test "a real size that's over the estimate outlasts a kill, and is what a drop frees" {
+  with_board(budget_bytes: 1_000, (ann, bo) => {
+    (a, _) =
+      (after_approval(ann, proposed(bo, ["a"], 200)), after_approval(ann, proposed(bo, ["b"], 100)))
+    expect finish_at(ann, a, 350).status() == 200 and used_bytes() == 450
+    kill()
+    start([])
+    expect sizes() == "built 350, approved 100"
+
+    drop = propose_drop(bo, a)
+    expect drop.int_at("size_bytes") == 350 and not drop.contains("actual_bytes")
+    succeeds_in(ann, drop.text_at("id"), ["approve", "done"])
+    expect used_bytes() == 100
+
+    shown = bo.get("/proposals/{a}")
+    expect shown.int_at("size_bytes") == 200 and shown.int_at("actual_bytes") == 350
+  })
+}
+
+test "a replacement takes a real size, and a later one counts it in the old total" {
+  with_board(budget_bytes: 1_000, (ann, bo) => {
+    ab = after_approval(ann, replacement(bo, ["a", "b"], 400, [built(ann, ["a"], 600)]))
+    expect used_bytes() == 600
+    expect finish_at(ann, ab, 550).status() == 200
+    expect standings() == [Standing { id: ab, stage: "built" }]
+    expect sizes() == "built 550" and used_bytes() == 550
+
+    abc = replacement(bo, ["a", "b", "c"], 700, [ab])
+    expect old_indexes(abc).map(it => it.size_bytes) == [550]
+    succeeds_in(ann, abc, ["approve"])
+    expect used_bytes() == 700
+    succeeds_in(ann, abc, ["cancel"])
+    expect sizes() == "built 550" and used_bytes() == 550
+  })
+}
+
+test "without a real size, an index keeps its estimate and its proposal shows none" {
+  with_board(budget_bytes: 1_000, (ann, bo) => {
+    ids = ["a", "b", "c"].map(column => after_approval(ann, proposed(bo, [column], 100)))
+    for at, body in ["", `{}`, `{"actual_bytes":100}`] {
+      expect finish_with(ann, ids[at], body).status() == 200
+    }
+
+    expect sizes() == "built 100, built 100, built 100" and used_bytes() == 300
+    listed = bo.get("/proposals")
+    for at, id in ids {
+      shown = bo.get("/proposals/{id}")
+      expect shown.contains("actual_bytes") == (at == 2)
+      expect listed.json_at("items.{at}") == shown.body
+    }
+  })
+}
+
+test "a real size is a whole number in range, which the owner gives once it's approved" {
+  with_board(budget_bytes: 1_000, (ann, bo) => {
+    id = proposed(bo, ["a"], 100)
+    expect is_conflict(finish_at(ann, id, 50), "wrong_status")
+    succeeds_in(ann, id, ["approve"])
+    for value in ["0", "-1", "1.5", `"50"`, "null", "true", "[50]", "1000000000000001", "1e99"] {
+      expect finish_with(ann, id, "\{\"actual_bytes\":{value}}").status() == 400
+    }
+
+    for body in [
+      `{"size_bytes": 50}`,
+      `{"actual_bytes":50,"size_bytes":50}`,
+      `{"actual_bytes":50,"actual_bytes":60}`,
+      "[]",
+      "[50]",
+      "null",
+      "50",
+      `""`,
+      " ",
+      `{`,
+      "actual_bytes=50",
+    ] {
+      expect finish_with(ann, id, body).status() == 400
+    }
+
+    expect finish_at(bo, id, 50).status() == 403
+    expect ann.get("/proposals/{id}").text_at("status") == "approved" and used_bytes() == 100
+
+    expect finish_at(ann, id, 50).status() == 200
+    expect is_conflict(finish_at(ann, id, 60), "wrong_status")
+    expect sizes() == "built 50" and ann.get("/proposals/{id}").int_at("actual_bytes") == 50
+  })
+}
+
+test "a drop takes no real size, which is checked after the owner and the status" {
+  with_board(budget_bytes: 1_000, (ann, bo) => {
+    drop = propose_drop(bo, built(ann, ["a"], 300)).text_at("id")
+    expect is_conflict(finish_at(ann, drop, 300), "wrong_status")
+    succeeds_in(ann, drop, ["approve"])
+    expect finish_at(bo, drop, 300).status() == 403 and finish_at(ann, drop, 300).status() == 400
+    expect sizes() == "drop_approved 300" and used_bytes() == 300
+
+    expect finish_with(ann, drop, each("", `{}`)).status() == 200 and used_bytes() == 0
+  })
+}
+
+test "a real size that doesn't fit is refused, and can be sent again once there's room" {
+  with_board(budget_bytes: 1_000, (ann, bo) => {
+    (a, b) =
+      (after_approval(ann, proposed(bo, ["a"], 200)), after_approval(ann, proposed(bo, ["b"], 700)))
+    before = bo.get("/proposals/{a}").body
+    refusal = finish_at(ann, a, 301)
+    expect is_conflict(refusal, "over_budget")
+    expect refusal.text_at("message") == "The index needs 101 bytes, and the table has 100 free."
+    expect is_conflict(finish_at(ann, a, 1_000_000_000_000_000), "over_budget")
+    expect bo.get("/proposals/{a}").body == before
+    expect sizes() == "approved 200, approved 700" and used_bytes() == 900
+
+    expect finish_at(ann, b, 699).status() == 200 and finish_at(ann, a, 301).status() == 200
+    expect sizes() == "built 301, built 699" and used_bytes() == 1_000
+  })
+}
+
+test "on a full table, a replacement can be built in its old index's space, and no more" {
+  with_board(budget_bytes: 1_000, (ann, bo) => {
+    id = after_approval(ann, replacement(bo, ["a", "b"], 400, [built(ann, ["a"], 600)]))
+    _ = built(ann, ["c"], 400)
+    expect is_conflict(finish_at(ann, id, 601), "over_budget")
+    expect sizes() == "drop_approved 600, approved 400, built 400" and used_bytes() == 1_000
+
+    (action, body, left, left_bytes) = each(
+      ("done", `{"actual_bytes":600}`, "built 600, built 400", 1_000),
+      ("done", "", "built 400, built 400", 800),
+      ("cancel", "", "built 600, built 400", 1_000),
+    )
+    expect ann.post("/proposals/{id}/{action}", body).status() == 200
+    expect sizes() == left and used_bytes() == left_bytes
+  })
+}
+
 // ## Old data
 
 // A build that didn't check cover at approval saved these files. On Ann's table, (surname, city) is

@@ -69,6 +69,7 @@ pub data ProposalView is Json {
   index_id: Text,
   columns: Columns,
   size_bytes: Int,
+  actual_bytes: Int?,
   replaces: List<OldIndexView>?,
   proposer: Text,
   proposed_at: Moment,
@@ -79,7 +80,7 @@ pub data ProposalView is Json {
 }
 
 pub fn proposal_view(state: State, id: Str) -> ProposalView {
-  Proposal { ask, status, decisions, .. } =
+  Proposal { ask, status, decisions, actual_bytes } =
     state.proposals.get(id) else fail error.not_found("There is no such proposal.")
 
   // It may have become covered since it was proposed, and then it can't be approved.
@@ -97,6 +98,7 @@ pub fn proposal_view(state: State, id: Str) -> ProposalView {
     index_id: ask.index_id,
     columns: ask.columns,
     size_bytes: ask.size_bytes,
+    actual_bytes,
     replaces: if ask.kind is :replace { old_index_views(ask) } else { none },
     proposer: ask.proposer,
     proposed_at: ask.at,
@@ -200,13 +202,30 @@ fn cancel(caller: SignedIn<Text>, request: Request, id: Str) -> Response {
   decide(caller, request, id, :cancel)
 }
 
-fn finish(caller: SignedIn<Text>, request: Request, id: Str) -> Response {
-  decide(caller, request, id, :finish)
+data Finished { actual_bytes: IndexSize? }
+Finished is Json { null_is_none = false }
+
+// The body is optional, so it's read as JSON only if there is one.
+fn finish(
+  caller: SignedIn<Text>,
+  request: Request,
+  id: Str,
+  body: http.Body,
+  finished: http.Later<Finished>,
+) -> Response {
+  actual_bytes = if body.bytes.is_empty() { none } else { finished.read().actual_bytes }
+  decide(caller, request, id, :finish, actual_bytes)
 }
 
-fn decide(caller: SignedIn<Text>, request: Request, id: Str, action: Action) -> Response {
+fn decide(
+  caller: SignedIn<Text>,
+  request: Request,
+  id: Str,
+  action: Action,
+  actual_bytes: IndexSize? = none,
+) -> Response {
   save(caller, request, 200, (state, tx) => {
-    board.decide(edit state, tx, id, action)
+    board.decide(edit state, tx, id, action, actual_bytes)
     id
   })
 }
