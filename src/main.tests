@@ -1141,6 +1141,35 @@ test "on a full table, a replacement can be built in its old index's space, and 
   })
 }
 
+test "of two real sizes and an approval that arrive together, only one gets the last space" {
+  with_board((ann, bo) => {
+    ids = ["a", "b", "c"].map(column => proposed(bo, [column], 30))
+    for id in ids[..2] { succeeds_in(ann, id, ["approve"]) }
+    replies = simulate(only: [], () => tasks.map_index(3, i => if i < 2 {
+      finish_at(ann, ids[i], 60)
+    } else {
+      act(ann, ids[i], "approve")
+    }))
+
+    winner = replies.find_where(reply => reply.status() == 200) else panic("all were refused")
+    expect replies.count(reply => is_conflict(reply, "over_budget")) == 2 and used_bytes() == 90
+    expect (winner, sizes()[..]) is (0, "built 60, approved 30, proposed 30")
+      | (1, "approved 30, built 60, proposed 30")
+      | (2, "approved 30, approved 30, approved 30")
+  })
+}
+
+test "of two real sizes for one index that arrive together, one is recorded" {
+  with_board((ann, bo) => {
+    (id, given) = (after_approval(ann, proposed(bo, ["a"], 50)), [40, 60])
+    replies = simulate(only: [], () => tasks.map_index(2, i => finish_at(ann, id, given[i])))
+    winner = replies.find_where(reply => reply.status() == 200) else panic("both were refused")
+    expect is_conflict(replies[1 - winner], "wrong_status")
+    expect bo.get("/proposals/{id}").int_at("actual_bytes") == given[winner]
+    expect sizes() == "built {given[winner]}" and used_bytes() == given[winner]
+  })
+}
+
 // ## Old data
 
 // A build that didn't check cover at approval saved these files. On Ann's table, (surname, city) is
@@ -1163,6 +1192,20 @@ test "a redundant index that was already approved stays, and can be marked done"
     done = act(ann, narrow, "done")
     expect done.status() == 200 and done.json_at("columns") == `["surname"]`
     expect used_bytes() == 800
+  })
+}
+
+test "an index that's approved in saved data can be given a real size" {
+  with_old_data(ann => {
+    expect not ann.get("/proposals").contains("actual_bytes")
+    [narrow] = listed_ids("/proposals?status=approved") else panic("one is approved")
+    expect finish_at(ann, narrow, 250).status() == 200
+
+    kill()
+    start([])
+    shown = ann.get("/proposals/{narrow}")
+    expect shown.int_at("size_bytes") == 300 and shown.int_at("actual_bytes") == 250
+    expect sizes() == "built 250, built 500" and used_bytes() == 750
   })
 }
 
@@ -1276,6 +1319,24 @@ test "whatever fails, a replacement takes each step for all of its indexes or fo
   })
 }
 
+test "whatever fails, a real size is saved in its proposal, index and table together, and once" {
+  with_board((ann, bo) => {
+    id = after_approval(ann, replacement(bo, ["a", "b"], 60, [built(ann, ["a"], 30)]))
+    client = ann.with_header("idempotency-key", "k")
+    reply = simulate(() => finish_at(client, id, 45))
+
+    is_saved = bo.get("/proposals/{id}").contains("actual_bytes")
+    if reply.end is :status(200) { expect is_saved }
+    expect (is_saved, sizes()[..], used_bytes()) is (true, "built 45", 45)
+      | (false, "drop_approved 30, approved 60", 60)
+
+    // A client that got no reply tries again with the same key, which no other size can use.
+    expect finish_at(client, id, 45).int_at("actual_bytes") == 45
+    expect is_conflict(finish_at(client, id, 50), "key_reused")
+    expect sizes() == "built 45" and used_bytes() == 45
+  })
+}
+
 // Takes a table through every route, and leaves a proposal at each step for the searches to use.
 fn set_up_team(name: Str) -> Customer {
   (owner, member, leaver) = (developer(name), developer("{name}-member"), developer("{name}-left"))
@@ -1296,7 +1357,10 @@ fn set_up_team(name: Str) -> Customer {
 
   // The searches repeat this replacement, so it's canceled to leave its old indexes built.
   olds = ["g", "h"].map(column => propose(owner, ["{name}_{column}"], 1, table).text_at("id"))
-  for id in olds { succeeds_in(owner, id, ["approve", "done"]) }
+  for id in olds {
+    expect finish_at(owner, after_approval(owner, id), 1).status() == 200
+  }
+
   swap_id = propose_replacement(owner, ["{name}_i"], 3, olds, table).text_at("id")
   succeeds_in(owner, swap_id, ["approve", "cancel"])
 
@@ -1363,6 +1427,7 @@ data ShownProposal is Json {
   index_id: Text = "",
   columns: List<Text>,
   size_bytes: Int,
+  actual_bytes: Int? = none,
   replaces: List<ShownOldIndex>? = none,
   proposer: Text,
   status: Text = "pending",
@@ -1392,7 +1457,7 @@ fn Model.indexes(self, table: Str) -> List<ShownIndex> {
       id: create.id,
       table,
       columns: create.columns,
-      size_bytes: create.size_bytes,
+      size_bytes: create.actual_bytes else create.size_bytes,
       stage,
       replaced_by: if latest.kind == "replace" and stage.starts_with("drop") {
         latest.id
@@ -1497,12 +1562,14 @@ fn Model.propose(
 fn Model.propose_drop(edit self, client: TestClient, user: Str, at: Int) {
   target = @proposals[at]
   reply = propose_drop(client, target.index_id)
-  match @indexes(target.table).first_where(it => it.id == target.index_id)?.stage {
+  match @indexes(target.table).first_where(it => it.id == target.index_id) {
     none => expect reply.status() == 404
-    some(stage) if stage != "built" => expect is_conflict(reply, "not_droppable")
-    some(_) => @record(reply, ShownProposal {
+    some(index) if index.stage != "built" => expect is_conflict(reply, "not_droppable")
+    some(index) => @record(reply, ShownProposal {
       ..target,
       kind: "drop",
+      size_bytes: index.size_bytes,
+      actual_bytes: none,
       replaces: none,
       proposer: user,
       status: "pending",
@@ -1543,6 +1610,26 @@ fn Model.decide(edit self, client: TestClient, user: Str, at: Int, verb: Verb) {
   }
 }
 
+fn Model.finish_at(edit self, client: TestClient, user: Str, at: Int, actual_bytes: Int) {
+  (proposal, table) = (@proposals[at], @table_of(at))
+  reply = finish_at(client, proposal.id, actual_bytes)
+  decisions = proposal.decisions + [ShownDecision { status: "done", by: user }]
+  var finished = copy self
+  finished.proposals[at] = ShownProposal { ..proposal, status: "done", decisions, actual_bytes }
+  if user != table.owner {
+    expect reply.status() == 403
+  } else if proposal.status != "approved" {
+    expect is_conflict(reply, "wrong_status")
+  } else if proposal.kind == "drop" {
+    expect reply.status() == 400
+  } else if finished.used(table.name) > table.budget_bytes {
+    expect is_conflict(reply, "over_budget")
+  } else {
+    self = finished
+    expect reply.status() == 200 and json.decode<ShownProposal>(reply.body) == @proposals[at]
+  }
+}
+
 fn Model.set_terms(edit self, place: Place, owner: Str, budget_bytes: Int) {
   body = json.object().put("owner", owner).put("budget_bytes", budget_bytes).finish()
   reply = admin().patch("/tables/{place}", body)
@@ -1565,6 +1652,7 @@ type Step =
   | drop(Person, u8)
   | decide(Person, u8, Verb)
   | carry_out(u8)
+  | carry_out_at(Person, u8, size: u8)
   | set_terms(Place, Person, is_large: Bool)
   | lose_power
 
@@ -1599,6 +1687,10 @@ fn Model.take_step(edit self, clients: [TestClient], step: Step) {
     :carry_out(number) => for verb in [Verb.approve, :done] {
       owner = Person.from_name(@table_of(@pick(number)).owner) else panic("an owner is a Person")
       @decide(clients[Int(owner)], owner.name, @pick(number), verb)
+    }
+    :carry_out_at(person, number, size) => {
+      @decide(clients[Int(person)], person.name, @pick(number), :approve)
+      @finish_at(clients[Int(person)], person.name, @pick(number), 1 + Int(size) % 100)
     }
     :set_terms(place, owner, is_large) =>
       @set_terms(place, owner.name, if is_large { 100 } else { 40 })
