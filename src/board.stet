@@ -406,6 +406,24 @@ pub fn decide(edit state: State, tx: Tx, id: Str, action: Action, actual_bytes: 
     succeeds
   }
 
+  // An index is built at the size that its owner gave, or else at its estimate.
+  claim if succeeds
+      and action is :finish
+      and (old state).proposals.row(id) is some(Proposal { ask, .. })
+      and ask.kind is not :drop {
+    state.indexes.row(ask.index_id)?.size_bytes == (actual_bytes else ask.size_bytes)
+  }
+
+  // A drop frees the size that its index was shown with, whatever was first estimated.
+  claim if succeeds
+      and action is :finish
+      and (old state).proposals.row(id) is some(Proposal { ask, .. })
+      and ask.kind is :drop {
+    (old state).indexes.row(ask.index_id) is some(gone)
+      and (old state).tables.row(gone.table) is some(before)
+      and state.tables.row(gone.table)?.used_bytes == before.used_bytes - gone.size_bytes
+  }
+
   // A replacement never leaves a table with neither its new index nor its old ones, or with both.
   claim if succeeds and (old state).proposals.row(id) is some(Proposal { ask, .. }) {
     every replaced in ask.replaces {

@@ -1,6 +1,6 @@
 // Runs the built server with the largest table that its limits allow, races approvals on real
-// cores, makes the largest replacement, and kills it. Tests of behavior and faults go in
-// src/main.tests.
+// cores, makes the largest replacement at the largest real size that fits, and kills it. Tests of
+// behavior and faults go in src/main.tests.
 import exec
 import json { Json }
 import settings
@@ -12,6 +12,7 @@ data Registered is Json { token: Text }
 data NewTable is Json { name: Text, owner: Text, budget_bytes: Int }
 data Table is Json { used_bytes: Int }
 data NewIndex is Json { columns: List<Text>, size_bytes: Int, replaces: List<Text> = [] }
+data Finished is Json { actual_bytes: Int }
 data Item is Json { id: Text }
 data Listing is Json { items: List<Item>, next: Text? }
 
@@ -129,8 +130,9 @@ fn main() {
 
   _ = exec.stop(server, :kill, 0s)
   server = start()
-  decide(owner, replacement, "done")
-  if owner.get_json<Table>("/tables/people").used_bytes != budget_bytes / 10 * 9 + 10 {
+  finished = Finished { actual_bytes: budget_bytes / 10 }
+  _ = owner.post_json<Item>("/proposals/{replacement}/done", json.encode(finished))
+  if owner.get_json<Table>("/tables/people").used_bytes != budget_bytes {
     panic("a replacement didn't swap its indexes' space")
   }
 
