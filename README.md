@@ -42,7 +42,7 @@ One proposal can swap old indexes for a new one. Going on from above, a wider in
 |-|-|-|-|
 | pending | `proposed` | `drop_proposed` | the old ones' total |
 | approved | `approved` | `drop_approved` | the old ones' total or the new size, whichever is larger |
-| done | `built` | gone | the new size |
+| done | `built` | gone | the new size, or its real one if that's given |
 | rejected or canceled | gone | `built` | the old ones' total |
 
 - **`replaces` takes up to 16 different ids.** Each has to be an index of this table (else 404) that's `built` (else 409 `not_droppable`), and the first that isn't decides the answer. Left out or empty, the proposal is an ordinary one.
@@ -51,6 +51,25 @@ One proposal can swap old indexes for a new one. Going on from above, a wider in
 - **The proposal's `replaces`** lists each old index's `id`, `columns`, `size_bytes` and `covered_by_new`, even after it closes. If `covered_by_new` is false, some lookups may lose their index.
 - **An index has `replaced_by`,** the proposal's id, while an open replacement would remove it.
 - **Every pending proposal for a new index has `makes_redundant`,** whether or not it replaces any. That lists the ids of the `built` indexes that the new one covers, oldest first.
+
+## Recording a real size
+
+A proposal's `size_bytes` is an estimate, and the owner can give the real size when they mark it done. Going on from above:
+
+    EMAIL=$(api $BO /tables/people/indexes --json '{"columns":["email"],"size_bytes":250000}' | field id)
+    api $ANN /proposals/$EMAIL/approve -X POST
+    api $BO /tables/people          # used_bytes has gone from 700000 to 950000
+
+    api $ANN /proposals/$EMAIL/done --json '{"actual_bytes":400000}'  # 409, since it doesn't fit
+    api $ANN /proposals/$EMAIL/done --json '{"actual_bytes":180000}'
+    api $BO /proposals/$EMAIL       # size_bytes is still 250000, and actual_bytes is 180000
+    api $BO /tables/people/indexes  # (email) is built, and its size_bytes is 180000
+    api $BO /tables/people          # used_bytes is 880000
+
+- **`actual_bytes` is a whole number from 1 to 10^15,** for an ordinary index or a replacement's new one. Any other value, an unknown field or a body that isn't a JSON object gets 400. So does giving it for a drop, which is checked after the owner and the status.
+- **It becomes the index's size,** in `used_bytes` and in any later drop or replacement. The proposal keeps its estimate, and shows `actual_bytes` beside it.
+- **It can only be given then.** With no body, or `{}`, the index keeps its estimate for good.
+- **It has to fit in the budget.** One that doesn't gets 409 `over_budget`, and the proposal stays approved. Send it again once space is freed or the administrator raises the budget.
 
 ## Routes
 
@@ -67,7 +86,7 @@ One proposal can swap old indexes for a new one. Going on from above, a wider in
 | `POST /indexes/:id/drop` | developer | Proposes dropping a built index |
 | `GET /proposals`, `/proposals/:id` | signed in | Shows who asked and who decided. Filter by `?table=` and `?status=` |
 | `POST /proposals/:id/approve`, `/reject` | table's owner | Decides a pending proposal |
-| `POST /proposals/:id/done`, `/cancel` | table's owner | Says that an approved one was carried out, or won't be |
+| `POST /proposals/:id/done`, `/cancel` | table's owner | Says that an approved one was carried out, or won't be. `/done` optionally takes `actual_bytes` |
 | `GET /healthz` | anyone | Says that the service is up |
 
 A list is `{"items": […], "next": …}`. Pass `next` as `?from=` for the following page, and `?limit=` for up to 200 items. A write that repeats an `idempotency-key` header isn't done twice.
@@ -106,20 +125,22 @@ NOTES.md has the smaller rules.
 - When an index is proposed, it isn't over a quota, or covered by any index but those that it replaces.
 - No index is approved while another on its table covers it. It may become covered afterward, and one that an earlier version approved may be covered already.
 - A new index's columns pass the check for invisible characters. Which characters that catches is only tested.
-- An index has the table, columns and size that its proposal asked for, and keeps them. It's added, moved or removed only along with a proposal.
+- An index has the table, columns and size that its proposal asked for, and keeps them, except that it takes the real size that its proposal records as it's built. It's added, moved or removed only along with a proposal.
 - An index that's simply built has no open proposal. Any other has exactly one, which agrees with it as the tables above say.
 - A replacement takes only built indexes of its own table, and the change that moves it moves all of its indexes.
-- Only a table's owner can change a proposal. A proposal only moves forward, and never changes what it asks for.
+- Only a table's owner can change a proposal. A proposal only moves forward, and never changes what it asks for, including its estimate. Once it's done, nothing in it changes, including its real size.
 - A proposal records the caller who made it, and the caller who made each decision, with the times. Earlier decisions are kept.
 - Only the administrator's role can change developers, owners and budgets. No developer or table is removed, and each owner is a registered developer.
 
 **Proved of the functions that today's routes call** (src/board.stet and src/privacy.stet):
 - A developer's proposal for a registered table is refused only for cover, a full quota, or replacing something that isn't a built index of that table. If it's covered, the refusal picks the covering index with the lowest id, which is the oldest. Here and below, the indexes that it replaces don't count as cover.
 - A proposal to drop is accepted exactly when a developer makes it and the index is built.
-- An owner's decision is refused only if the proposal has the wrong status, or if it approves a new index that's covered or wouldn't fit in the budget. A replacement needs only its growth, and neither it nor a drop frees its old space until it's done.
+- An owner's decision is refused only if the proposal has the wrong status, if it approves a new index that's covered or wouldn't fit in the budget, or if it gives a real size that wouldn't fit or is for a drop. A replacement needs only its growth, and neither it nor a drop frees its old space until it's done.
 - A decision is refused as `covered` exactly when an owner approves a pending new index that another covers, whether or not it would fit. The refusal picks the oldest of those others.
 - A replacement is all or nothing. Marking it done builds its new index and removes every old one. Rejecting or canceling it removes the new one, and leaves every old one built as before.
-- An owner is never refused when they cancel an approved proposal or mark it done, whatever has been approved since.
+- An owner is never refused when they cancel an approved proposal or mark it done, whatever has been approved since, unless they give a real size that's over its estimate or is for a drop.
+- A new index is built at the real size that its owner gave, or else at its estimate. `used_bytes` counts that in place of all that was held for the proposal.
+- A drop shows its index's size, and marking it done frees exactly that. A replacement lists each old index at its size, and they stop counting when it's done.
 - The search behind `makes_redundant` finds exactly the table's built indexes that the new one covers.
 - A proposal or a decision saves what was asked for, and touches only that proposal, its indexes and, for a decision, its table. One that's refused changes nothing.
 - Replacing or revoking a token makes no difference to what the five GET routes that are open to developers show or refuse. This says nothing of timing.
@@ -137,8 +158,8 @@ NOTES.md has the smaller rules.
 - Who may read, the checks on input, that the administrator's valid requests are accepted, and which error a refusal other than `covered` gets. That includes which of a replacement's old indexes decides the answer, and the bytes that `over_budget` gives.
 - That no index is missed in counting toward a quota.
 - The JSON of replies and lists, which is compared with a plain model. That includes a pending proposal's showing the same `covered_by` as its refused approval, `covered_by_new`, and the order of `makes_redundant`.
-- That data which was saved before replacements, and before cover was checked at approval, still opens. Its redundant index can be marked done, and its built one replaced. test/redundant-index-data/ has those files.
+- That data which was saved before replacements, and before cover was checked at approval, still opens. Its redundant index can be marked done, with or without a real size, and its built one replaced. test/redundant-index-data/ has those files.
 - That requests which arrive together take effect one at a time, which the rules on cover and budgets rely on, and that what was acknowledged survives a crash, a power loss or a full disk.
-- That a crash during a replacement's step leaves all of that step saved, or none of it.
+- That a crash during a replacement's step, or while a real size is recorded, leaves all of that step saved, or none of it.
 
-test/run.stet tries the built server on the largest table and the largest replacement that the limits allow.
+test/run.stet tries the built server on the largest table and the largest replacement that the limits allow, which it marks done with a real size.
