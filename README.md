@@ -121,42 +121,45 @@ NOTES.md has the smaller rules.
 ## How it's checked
 
 **Proved of every route,** including any that's added later (`State.rules` in src/state.stet, and src/soundness.stet):
-- The indexes that use a table's budget add up to its `used_bytes`, and fit in that budget. An approved replacement's new index counts only for what it has beyond its old ones' total.
-- When an index is proposed, it isn't over a quota, or covered by any index but those that it replaces.
+- A table's `used_bytes` fits in its budget, and is the total size of its approved and built indexes, including any that are waiting to be dropped. An approved replacement and its old indexes count once, as the old ones' total or the new size, whichever is larger.
+- When an index is proposed, no other covers it, apart from those that it replaces.
+- A new index is within the quotas, as the service counts them. That the count misses no index is only tested.
 - No index is approved while another on its table covers it. It may become covered afterward, and one that an earlier version approved may be covered already.
 - A new index's columns pass the check for invisible characters. Which characters that catches is only tested.
-- An index has the table, columns and size that its proposal asked for, and keeps them, except that it takes the real size that its proposal records as it's built. It's added, moved or removed only along with a proposal.
-- An index that's simply built has no open proposal. Any other has exactly one, which agrees with it as the tables above say.
-- A replacement takes only built indexes of its own table, and the change that moves it moves all of its indexes.
-- Only a table's owner can change a proposal. A proposal only moves forward, and never changes what it asks for, including its estimate. Once it's done, nothing in it changes, including its real size.
-- A proposal records the caller who made it, and the caller who made each decision, with the times. Earlier decisions are kept.
-- Only the administrator's role can change developers, owners and budgets. No developer or table is removed, and each owner is a registered developer.
+- An index keeps the table, columns and size that were proposed. The one exception is that it takes its real size, if one is given, as it's built.
+- An index is added, removed or given a new stage only along with its proposal.
+- An index at the stage `built` has no open (pending or approved) proposal. Any other index has exactly one, and is at the stage that the tables above give.
+- A replacement takes only built indexes of its own table, and each of its steps is taken for all of its indexes at once.
+- Only a table's owner can decide its proposals. A proposal never goes back to an earlier status, and never changes what it asks for, including its estimate. Once it's done, nothing in it changes, including its real size.
+- A proposal records who made it and who made each decision, with the times. Earlier decisions are kept.
+- Only the administrator can change developers, owners and budgets. No developer or table is removed, and each owner is a registered developer.
 
 **Proved of the functions that today's routes call** (src/board.stet and src/privacy.stet):
-- A developer's proposal for a registered table is refused only for cover, a full quota, or replacing something that isn't a built index of that table. If it's covered, the refusal picks the covering index with the lowest id, which is the oldest. Here and below, the indexes that it replaces don't count as cover.
+- A developer's proposal for a registered table is refused only for cover, a full quota, or replacing something that isn't a built index of that table. A refusal for cover picks the oldest covering index. Here and below, the indexes that a proposal replaces don't count as cover against it.
 - A proposal to drop is accepted exactly when a developer makes it and the index is built.
-- An owner's decision is refused only if the proposal has the wrong status, if it approves a new index that's covered or wouldn't fit in the budget, or if it gives a real size that wouldn't fit or is for a drop. A replacement needs only its growth, and neither it nor a drop frees its old space until it's done.
-- A decision is refused as `covered` exactly when an owner approves a pending new index that another covers, whether or not it would fit. The refusal picks the oldest of those others.
+- An owner can always reject a pending proposal, and can approve it unless its new index is covered or wouldn't fit. A replacement needs room only for its growth.
+- An approval of a pending index is refused as `covered` exactly when another covers it, whether or not it would fit. That refusal also picks the oldest.
+- An owner can always cancel an approved proposal or mark it done, whatever has been approved since. Only a real size can be refused, if it wouldn't fit or is for a drop. One that's no larger than the estimate always fits.
 - A replacement is all or nothing. Marking it done builds its new index and removes every old one. Rejecting or canceling it removes the new one, and leaves every old one built as before.
-- An owner is never refused when they cancel an approved proposal or mark it done, whatever has been approved since, unless they give a real size that's over its estimate or is for a drop.
-- A new index is built at the real size that its owner gave, or else at its estimate. `used_bytes` counts that in place of all that was held for the proposal.
-- A drop shows its index's size, and marking it done frees exactly that. A replacement lists each old index at its size, and they stop counting when it's done.
+- A new index is built at the real size that its owner gave, or else at its estimate. `used_bytes` then counts that size in place of the space that was held for the proposal.
+- A drop or a replacement records the size of each index that it would remove. That space is freed when it's marked done, and no earlier.
 - The search behind `makes_redundant` finds exactly the table's built indexes that the new one covers.
 - A proposal or a decision saves what was asked for, and touches only that proposal, its indexes and, for a decision, its table. One that's refused changes nothing.
-- Replacing or revoking a token makes no difference to what the five GET routes that are open to developers show or refuse. This says nothing of timing.
+- What a signed-in developer reads about tables, indexes and proposals doesn't depend on anyone's saved token. This says nothing of timing. That replacing or revoking a token changes nothing else isn't proved, and one test tries it for revoking.
 
 **Where the proofs stop:**
-- They take the libraries' word for how rows are kept, found and counted, for who the caller is, and that later ids sort after earlier ones.
-- They're about calls that return. A panic would give a 500 and save nothing. It's proved that a decision's checks on the stored rows can't cause one, and that the space it frees can't take `used_bytes` below zero, but not that nothing else can.
-- What's said of the rows as a whole is proved of an empty store, and to be kept by every change. Nothing reads the whole store to confirm it, so it doesn't cover data that was edited by other means.
-- That each route passes the request's own values to those functions, and sends their answer, is only tested.
+- They're about the sizes that people report. The real database can be over a budget, as when an index that outgrew its estimate is marked done without its real size.
+- They begin once the caller is signed in and the request is read. Who the caller is, that each route passes the request's own values to those functions, and that it sends their answer, are only tested.
+- "Always" and "only" are about the board's own rules. A request can still be refused for bad input, or because the server's memory or disk is full.
+- They don't rule out a panic, which would give a 500 and save nothing. Two causes are ruled out: a decision's finding stored rows that disagree, and its taking `used_bytes` below zero.
+- They take the libraries' word for how rows are kept, found and counted, and that later ids sort after earlier ones, which is how the oldest index is found.
+- They start from an empty store, and follow each change that the service makes. Nothing checks the whole store, so they don't cover data that was edited by other means.
 
 **Checked as it runs:** each named rule in `State.rules` is also tested on the rows that a change touches, before it's saved. A table's type refuses any edit that would leave it over its budget, and the budget's proof relies on that for a budget that's lowered.
 
 **Only tested:**
 - Sign-in, replacing and revoking tokens, that no token is written to disk, and that a developer's writes reveal nothing of another's token.
-- Who may read, the checks on input, that the administrator's valid requests are accepted, and which error a refusal other than `covered` gets. That includes which of a replacement's old indexes decides the answer, and the bytes that `over_budget` gives.
-- That no index is missed in counting toward a quota.
+- Who may read, the checks on input, that the administrator's valid requests are accepted and saved as sent, and which error a refusal other than `covered` gets. That includes which of a replacement's old indexes decides the answer, and the bytes that `over_budget` gives.
 - The JSON of replies and lists, which is compared with a plain model. That includes a pending proposal's showing the same `covered_by` as its refused approval, `covered_by_new`, and the order of `makes_redundant`.
 - That data which was saved before replacements, and before cover was checked at approval, still opens. Its redundant index can be marked done, with or without a real size, and its built one replaced. test/redundant-index-data/ has those files.
 - That requests which arrive together take effect one at a time, which the rules on cover and budgets rely on, and that what was acknowledged survives a crash, a power loss or a full disk.
