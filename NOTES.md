@@ -1,7 +1,7 @@
 # Notes
 
 ## Open questions about the spec
-- **What should happen when an index's real size doesn't fit in the budget?** The ticket on real sizes lets one be larger than its estimate, and doesn't say. Recording it would break rule 1, so marking it done gets 409 `over_budget` and changes nothing. The owner can send it again once there's room, or cancel. They can also mark it done without a size, which keeps rule 15, but the index then keeps its estimate for good.
+None.
 
 ## Rules that must always hold
 1. A table is never over its budget, even when two approvals or real sizes arrive together.
@@ -44,6 +44,7 @@
 - `makes_redundant` lists only indexes at the stage `built`, so never the ones that an open proposal would drop or replace.
 - Sizes are whole bytes, up to 10^15. An index has at least 1, and a budget may be 0.
 - Marking a proposal done is checked for its body's form, its owner, its status, a real size on a drop and the budget, in that order. An `actual_bytes` of null gets 400, like any other value that isn't a size.
+- A real size that doesn't fit gets 409 `over_budget`, and changes nothing. The owner can send it again once there's room, cancel, or mark it done without a size, and the index then keeps its estimate for good.
 - A real size needs only what it has beyond the space that's already held for the proposal, and that's what `over_budget` gives as the bytes needed.
 - An index that wouldn't fit can still be proposed. Its approval is refused, and it stays pending.
 - A budget can't be lowered below what the table uses.
