@@ -1170,6 +1170,73 @@ test "of two real sizes for one index that arrive together, one is recorded" {
   })
 }
 
+// ## Input that a route doesn't take
+
+fn is_refused_for(reply: Reply, name: Str) -> Bool {
+  reply.status() == 400
+    and reply.text_at("field") == name
+    and reply.text_at("message").starts_with("{name}: ")
+}
+
+test "a real size in the query is refused, and can still be sent in the body" {
+  with_board(budget_bytes: 1_000, (ann, bo) => {
+    id = after_approval(ann, proposed(bo, ["a"], 700))
+    path = "/proposals/{id}/done?actual_bytes=900"
+    for body in ["", `{}`] { expect is_refused_for(ann.post(path, body), "actual_bytes") }
+    expect anonymous().post(path, "").status() == 401
+    expect sizes() == "approved 700" and used_bytes() == 700
+
+    expect finish_at(ann, id, 900).status() == 200 and used_bytes() == 900
+  })
+}
+
+test "a write that needs no body refuses one, before it looks at the owner or the status" {
+  with_board(budget_bytes: 1_000, (ann, bo) => {
+    id = proposed(bo, ["a"], 100)
+    for client in [ann, bo] {
+      expect client.post("/proposals/{id}/approve", `{"actual_bytes":90}`).status() == 400
+    }
+
+    expect ann.post("/proposals/{id}/approve", "nonsense").status() == 400
+    expect ann.post("/proposals/{id}/reject", `{"reason":"too big"}`).status() == 400
+    expect ann.post("/proposals/{id}/cancel", `{"reason":"early"}`).status() == 400
+    expect ann.get("/proposals/{id}").text_at("status") == "pending"
+
+    expect ann.post("/proposals/{id}/approve", `{}`).status() == 200
+    expect ann.post("/proposals/{id}/cancel", `{"reason":"late"}`).status() == 400
+    succeeds_in(ann, id, ["done"])
+
+    expect bo.post("/indexes/{id}/drop", `{"size_bytes":100}`).status() == 400
+    expect sizes() == "built 100" and propose_drop(bo, id).status() == 201
+
+    for method in ["POST", "DELETE"] {
+      expect admin().call(method, "/developers/bo/token", `{"token":"mine"}`).status() == 400
+    }
+
+    expect bo.get("/tables").status() == 200
+  })
+}
+
+test "a misplaced or misspelled query name is refused, except by the health check" {
+  with_board(budget_bytes: 1_000, (ann, bo) => {
+    a = built(ann, ["a"], 100)
+    wider = `{"columns":["a","b"],"size_bytes":200}`
+    expect is_refused_for(bo.post("/tables/people/indexes?replaces={a}", wider), "replaces")
+    expect sizes() == "built 100"
+
+    change = admin().patch("/tables/people?budget_bytes=5000", `{"owner":"bo"}`)
+    expect is_refused_for(change, "budget_bytes")
+    expect bo.get("/tables/people").text_at("owner") == "ann"
+
+    expect is_refused_for(bo.get("/proposals?tabel=people"), "tabel")
+    expect is_refused_for(bo.get("/tables/people/indexes?stage=built"), "stage")
+    expect is_refused_for(bo.get("/tables?owner=bo"), "owner")
+    expect is_refused_for(bo.get("/tables/people?limit=1"), "limit")
+    expect listed_ids("/proposals?table=people&status=done&limit=1&from=") == [a]
+    expect anonymous().get("/healthz?probe=1").status() == 200
+  })
+}
+
 // ## Old data
 
 // A build that didn't check cover at approval saved these files. On Ann's table, (surname, city) is
