@@ -1237,6 +1237,124 @@ test "a misplaced or misspelled query name is refused, except by the health chec
   })
 }
 
+// A request that succeeds as it stands, and the query names that README.md gives its route.
+data Sample {
+  client: TestClient,
+  method: Text,
+  path: Text,
+  body: Text = "",
+  query_names: List<Text> = [],
+}
+
+fn Sample.send(self, query: Str = "", body: Str? = none) -> Reply {
+  @client.call(@method, "{@path}{query}", body else @body)
+}
+
+fn sample_for(method: Str, pattern: Str, ann: TestClient) -> Sample {
+  column = pattern.replace("/", "_")
+  (in_path, body) = match "{method} {pattern}" {
+    "POST /developers" => ("", `{"name":"cy"}`)
+    "POST /developers/:name/token" | "DELETE /developers/:name/token" => ("bo", "")
+    "POST /tables" => ("", `{"name":"orders","owner":"ann","budget_bytes":1}`)
+    "PATCH /tables/:name" => ("people", `{"budget_bytes":200}`)
+    "POST /tables/:name/indexes" => ("people", `{"columns":["a"],"size_bytes":1}`)
+    else => ("people", "")
+  }
+
+  var id = ""
+  if pattern.contains(":id") {
+    id = proposed(ann, [column], 1)
+    match pattern.cut_last('/').1 else "" {
+      "done" | "cancel" => succeeds_in(ann, id, ["approve"])
+      "drop" => succeeds_in(ann, id, ["approve", "done"])
+      else => {}
+    }
+  }
+
+  Sample {
+    client: if id.is_empty() and not pattern.ends_with("indexes") { admin() } else { ann },
+    method,
+    path: pattern.replace(":id", id).replace(":name", in_path),
+    body,
+    query_names: match "{method} {pattern}" {
+      "GET /developers" | "GET /tables" | "GET /tables/:name/indexes" => ["from", "limit"]
+      "GET /proposals" => ["from", "limit", "table", "status"]
+      else => []
+    },
+  }
+}
+
+// The server says which routes it has, so this covers any that's added later.
+fn for_each_route(check: fn(Sample)) {
+  with_board((ann, _) => {
+    routes = scenarios.served_routes().filter(((_, pattern)) => pattern != "/healthz")
+    expect routes.size >= 17
+    for (method, pattern) in routes {
+      sample = sample_for(method, pattern, ann)
+      before = scenarios.stored_rows()
+      check(sample)
+      expect scenarios.stored_rows() == before
+      expect sample.send().status() is 200 | 201 | 204
+    }
+  })
+}
+
+// Each name that any route reads, with a value that suits it, and then some near misses.
+const query_pairs: List<(Text, Text)> = [
+  ("from", ""),
+  ("limit", "1"),
+  ("table", "people"),
+  ("status", "done"),
+  ("id", "1"),
+  ("name", "cy"),
+  ("owner", "bo"),
+  ("budget_bytes", "1"),
+  ("columns", "a"),
+  ("size_bytes", "1"),
+  ("replaces", "1"),
+  ("actual_bytes", "1"),
+  ("LIMIT", "1"),
+  ("limit[]", "1"),
+  ("limit ", "1"),
+  ("größe", ""),
+]
+
+test "every route refuses, by name, each query name but its own" {
+  for_each_route(sample => {
+    var own = "?"
+    for (name, value) in query_pairs {
+      pair = "{name.percent_encode()}={value}"
+      if sample.query_names.has(name) {
+        own.add("{pair}&")
+        expect sample.send(own).status() == 200
+      } else {
+        expect is_refused_for(sample.send("{own}{pair}"), name)
+        expect is_refused_for(sample.send("?{name.percent_encode()}&{own[1..]}"), name)
+      }
+    }
+
+    for query in ["?=1", "??", "?%zz", "?%ff=1", "?;limit=1"] {
+      expect sample.send(query).status() == 400
+    }
+
+    expect Sample { ..sample, client: anonymous() }.send("?extra=1").status() == 401
+  })
+}
+
+test "every write refuses a body that has more than it reads" {
+  for_each_route(sample => {
+    if sample.method == "GET" { return }
+    whole = if sample.body.is_empty() { `{}` } else { sample.body }
+    with_extra = `{"extra":null` + (if whole == `{}` { "" } else { "," }) + whole[1..]
+    expect is_refused_for(sample.send(body: with_extra), "extra")
+    for body in ["{whole}{whole}", "[{whole}]", "[]", "null", "0", `""`, " ", "extra=1"] {
+      expect sample.send(body: body).status() == 400
+    }
+
+    expect Sample { ..sample, client: anonymous() }.send(body: with_extra).status() == 401
+  })
+}
+
 // ## Old data
 
 // A build that didn't check cover at approval saved these files. On Ann's table, (surname, city) is
