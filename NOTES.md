@@ -20,6 +20,7 @@ None.
 14. A replacement is all or nothing, even across a crash. Its old indexes go exactly when its new one is built, and if it's rejected or canceled they're all built as before.
 15. An approved replacement can always be marked done or canceled, whatever else has been approved since. Only a real size that would break rule 1 is refused, and it can still be marked done without one.
 16. When a built index goes, the size that it was shown with stops counting toward `used_bytes`, no more and no less.
+17. A write is never accepted with part of its query or body ignored, and a refused one changes nothing.
 
 ## Other rules
 - The administrator isn't a developer, and can't propose or decide. They can give a table a new owner, who takes over its open proposals.
@@ -43,7 +44,8 @@ None.
 - A replacement's new index counts toward both quotas, and its old ones count until they're gone. So a full table has to drop an index before it can replace one.
 - `makes_redundant` lists only indexes at the stage `built`, so never the ones that an open proposal would drop or replace.
 - Sizes are whole bytes, up to 10^15. An index has at least 1, and a budget may be 0.
-- Marking a proposal done is checked for its body's form, its owner, its status, a real size on a drop and the budget, in that order. An `actual_bytes` of null gets 400, like any other value that isn't a size.
+- A request's query names, and the body of a write that needs none, are checked after its sign-in and role, and before anything is looked up. Of several unknown names, the refusal gives the first. A read's body is ignored.
+- Marking a proposal done is checked for its query, its body's form, its owner, its status, a real size on a drop and the budget, in that order. An `actual_bytes` of null gets 400, like any other value that isn't a size.
 - A real size that doesn't fit gets 409 `over_budget`, and changes nothing. The owner can send it again once there's room, cancel, or mark it done without a size, and the index then keeps its estimate for good.
 - A real size needs only what it has beyond the space that's already held for the proposal, and that's what `over_budget` gives as the bytes needed.
 - An index that wouldn't fit can still be proposed. Its approval is refused, and it stays pending.

@@ -91,6 +91,10 @@ A proposal's `size_bytes` is an estimate, and the owner can give the real size w
 
 A list is `{"items": […], "next": …}`. Pass `next` as `?from=` for the following page, and `?limit=` for up to 200 items. A write that repeats an `idempotency-key` header isn't done twice.
 
+Input that a route doesn't take gets 400, and changes nothing:
+- **Query names.** Lists take `from` and `limit`, and the list of proposals also takes `table` and `status`. Any other name is refused, and the error's `field` gives it. Only `/healthz` ignores its query.
+- **Bodies.** A write takes only the fields above. Approving, rejecting, canceling, proposing a drop, and replacing or revoking a token take either no body or `{}`.
+
 An error is `{"error": code, "message": …}`. A 409's code is `covered`, which has the responsible index in `covered_by`, or `over_budget`, `wrong_status`, `not_droppable`, `budget_below_use`, `name_taken`, `table_is_full` or `too_many_pending`.
 
 ## Cover and space
@@ -160,6 +164,7 @@ NOTES.md has the smaller rules.
 **Only tested:**
 - Sign-in, replacing and revoking tokens, that no token is written to disk, and that a developer's writes reveal nothing of another's token.
 - Who may read, the checks on input, that the administrator's valid requests are accepted and saved as sent, and which error a refusal other than `covered` gets. That includes which of a replacement's old indexes decides the answer, and the bytes that `over_budget` gives.
+- That no route ignores a query name, and no write ignores part of its body. Those tests try every route that the server has.
 - The JSON of replies and lists, which is compared with a plain model. That includes a pending proposal's showing the same `covered_by` as its refused approval, `covered_by_new`, and the order of `makes_redundant`.
 - That data which was saved before replacements, and before cover was checked at approval, still opens. Its redundant index can be marked done, with or without a real size, and its built one replaced. test/redundant-index-data/ has those files.
 - That requests which arrive together take effect one at a time, which the rules on cover and budgets rely on, and that what was acknowledged survives a crash, a power loss or a full disk.

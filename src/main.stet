@@ -10,6 +10,7 @@ import server/config
 import server/http
 import server/saved_state
 import ./developers
+import ./inputs
 import ./privacy
 import ./proposals
 import ./state { admin_role, database, developer_role }
@@ -50,7 +51,7 @@ fn main() {
   host = settings.host("HOST") else "127.0.0.1"
   port = settings.port("PORT") else 8080
   admin_token = read_admin_token()
-  http_config = http.Config { max_body: 65_536, staff_role: admin_role }
+  http_config = http.Config { max_body: inputs.max_body, staff_role: admin_role }
 
   // Check the settings first, since opening the data may upgrade it, and that can't be undone.
   http_config.validate(host)
@@ -64,6 +65,7 @@ fn main() {
         http.coded_errors,
         add_routes,
         store: database.upkeep(),
+        order: inputs.NothingIgnored {},
       )
     })
   }

@@ -394,11 +394,14 @@ test "of two decisions on one proposal that arrive together, one is recorded" {
   })
 }
 
+// An empty object that's long enough to send slowly.
+const padded_body = `{                          }`
+
 test "an approval that's still arriving when the table changes hands isn't saved" {
   with_board((ann, bo) => {
     id = proposed(bo, ["a"], 60)
     (approval, _) = tasks.all(
-      () => ann.with_slow_body(4s).post("/proposals/{id}/approve", `{"padding":"to send slowly"}`),
+      () => ann.with_slow_body(4s).post("/proposals/{id}/approve", padded_body),
       () => {
         wait(2s)
         admin().patch("/tables/people", `{"owner":"bo"}`)
@@ -413,7 +416,7 @@ test "an approval that's still arriving when its token is revoked isn't saved" {
   with_board((ann, bo) => {
     id = proposed(bo, ["a"], 60)
     (approval, _) = tasks.all(
-      () => ann.with_slow_body(4s).post("/proposals/{id}/approve", `{"padding":"to send slowly"}`),
+      () => ann.with_slow_body(4s).post("/proposals/{id}/approve", padded_body),
       () => {
         wait(2s)
         admin().delete("/developers/ann/token")
@@ -1234,6 +1237,22 @@ test "a misplaced or misspelled query name is refused, except by the health chec
     expect is_refused_for(bo.get("/tables/people?limit=1"), "limit")
     expect listed_ids("/proposals?table=people&status=done&limit=1&from=") == [a]
     expect anonymous().get("/healthz?probe=1").status() == 200
+  })
+}
+
+test "a query is checked after the route and the caller's role, and its names are decoded" {
+  with_board((ann, _) => {
+    expect ann.get("/nowhere?extra=1").status() == 404
+    expect ann.put("/tables?extra=1", "").status() == 405
+    expect ann.get("/developers?extra=1").status() == 403
+    expect ann.post("/developers/bo/token", "nonsense").status() == 403
+
+    for query in ["?", "?&&", "?%6Cimit=1", "?from=a?b%26c"] {
+      expect ann.get("/tables{query}").status() == 200
+    }
+
+    expect ann.call("HEAD", "/tables?limit=1", "").status() == 200
+    expect ann.call("HEAD", "/tables?extra=1", "").status() == 400
   })
 }
 
