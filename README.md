@@ -167,6 +167,7 @@ NOTES.md has the smaller rules.
 - That no route ignores a query name, and no write ignores part of its body. Those tests try every route that the server has.
 - The JSON of replies and lists, which is compared with a plain model. That includes a pending proposal's showing the same `covered_by` as its refused approval, `covered_by_new`, and the order of `makes_redundant`.
 - That data which was saved before replacements, and before cover was checked at approval, still opens. Its redundant index can be marked done, with or without a real size, and its built one replaced. test/redundant-index-data/ has those files.
+- That saved indexes whose columns have brackets or commas still open, and can be decided, dropped and replaced. test/sql-column-data/ has those files.
 - That requests which arrive together take effect one at a time, which the rules on cover and budgets rely on, and that what was acknowledged survives a crash, a power loss or a full disk.
 - That a crash during a replacement's step, or while a real size is recorded, leaves all of that step saved, or none of it.
 

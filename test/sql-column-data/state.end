@@ -1,0 +1,2 @@
+
+2660018184 3658 11 2 2201
