@@ -230,6 +230,32 @@ test "an invisible character doesn't get a covered index past the board" {
   })
 }
 
+test "a column that's copied from SQL doesn't get a covered index past the board" {
+  with_board(budget_bytes: 1_000, (ann, bo) => {
+    city = built(ann, ["city"], 100)
+    refusals = [
+      `"city"`,
+      "`city`",
+      "[city]",
+      "city ASC",
+      "city asc",
+      "surname,city",
+      "surname, city",
+    ].map(name => propose(bo, [name], 100))
+      + [propose(bo, ["surname", "[city]"], 100), propose_replacement(bo, ["[city]"], 100, [city])]
+
+    for refusal in refusals {
+      expect refusal.status() == 400
+      expect refusal.text_at("message").contains("give each column's bare name separately")
+    }
+
+    expect sizes() == "built 100" and is_covered_by(propose(bo, ["CITY"], 100), city)
+    for name in ["city DESC", "people.city", "first name", "lower(email)", "asc", "data_nasc"] {
+      expect propose(bo, [name], 100).status() == 201
+    }
+  })
+}
+
 test "the refusal names the oldest cover, even if the clock went back before a restart" {
   with_board((_, bo) => {
     oldest = proposed(bo, ["surname", "town"], 10)
