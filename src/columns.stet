@@ -40,6 +40,18 @@ pub fn are_visible(names: [ColumnName]) -> Bool {
   not names.any(name => name.chars.any(char => is_hidden(char)))
 }
 
+// Whether the names are free of what SQL puts around and between an index's columns. With that, one
+// column could be written in several ways, and none would cover another.
+pub fn are_bare(names: [ColumnName]) -> Bool {
+  not names.any(name => has_sql_syntax(name))
+}
+
+const sql_punctuation = ascii_set("\"`[],")
+
+fn has_sql_syntax(name: Str) -> Bool {
+  name.find_in(sql_punctuation) is not none or name.lower_ascii().ends_with(" asc")
+}
+
 // The spec's words: the columns, in order, match the start of the other index. As in SQL, a name
 // may be written in either case.
 pub spec fn match_start_of(columns: [ColumnName], other: [ColumnName]) -> Bool {

@@ -31,3 +31,43 @@ test "a column can be named in any common script" {
 
   expect is_accepted(each("first name", "price_€", "cafe\u{301}", "नाम", "名前", "이름"))
 }
+
+type Quoting = bare | standard | mysql | sql_server
+type Direction = unsaid | upper | lower | mixed
+data SqlColumn { quoting: Quoting, direction: Direction }
+
+fn SqlColumn.spelled(self, name: Str) -> Text {
+  quoted = match @quoting {
+    :bare => "{name}"
+    :standard => "\"{name}\""
+    :mysql => "`{name}`"
+    :sql_server => "[{name}]"
+  }
+
+  quoted + match @direction {
+    :unsaid => ""
+    :upper => " ASC"
+    :lower => " asc"
+    :mixed => "  Asc"
+  }
+}
+
+test "of the ways to write an ascending index's columns in SQL, only one bare name is accepted" (
+  first: SqlColumn,
+  second: SqlColumn?,
+) {
+  name = each("city", "first name", "größe", "asc")
+  written = first.spelled(name) + (second.map(it => each(",", ", ") + it.spelled("age")) else "")
+  expect is_accepted(written) == (written == name)
+}
+
+test "a name can have any other ASCII symbol, and ASC anywhere but as its last word" {
+  for code in u8('!')..='~' {
+    char = Char(code)
+    for name in ["{char}", "{char}city", "ci{char}ty", "city{char}", "city{char}asc"] {
+      expect is_accepted(name) == (char is not '"' | '`' | '[' | ']' | ',')
+    }
+  }
+
+  expect is_accepted(each("ASC", "asc city", "a asc b", "city ascii", "city\u{a0}ASC"))
+}

@@ -2,7 +2,7 @@
 import error
 import server/saved_state { Tx }
 import server/store
-import ./columns { are_visible, begins_with, Columns, match_start_of }
+import ./columns { are_bare, are_visible, begins_with, Columns, match_start_of }
 import ./lifecycle { Kind, Stage, stage_for, Status }
 import ./soundness { charge, concerns, is_sound }
 
@@ -238,6 +238,14 @@ pub State is saved_state.Stored {
 
     kept_names_show = tx.keeps_rule("a new index's columns have nothing invisible", names_show)
     proved require kept_names_show
+
+    names_bare = indexes.all_changes(before.indexes, (_, was, now) => {
+      (none, some(index)) = (was, now) else return true
+      are_bare(index.columns)
+    })
+
+    kept_names_bare = tx.keeps_rule("a new index's columns are bare names", names_bare)
+    proved require kept_names_bare
 
     own_proposals = proposals.all_changes(before.proposals, (_, was, now) => {
       was is not none or (now?.ask.proposer == tx.user_id and not is_admin)

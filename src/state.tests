@@ -101,6 +101,11 @@ test "a new index's columns have nothing invisible" {
     == "a new index's columns have nothing invisible"
 }
 
+test "a new index's columns are bare names" {
+  expect broken_rule("bo", state => state.force_proposal("new", ["age", "[city]"]))
+    == "a new index's columns are bare names"
+}
+
 test "a proposal is made by the developer that it names" {
   (user, proposer) = each(("bo", "ann"), ("admin", "admin"))
   expect broken_rule(user, state => state.proposals.insert("new", proposal_for("wide", proposer)))
