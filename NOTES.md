@@ -21,6 +21,7 @@ None.
 15. An approved replacement can always be marked done or canceled, whatever else has been approved since. Only a real size that would break rule 1 is refused, and it can still be marked done without one.
 16. When a built index goes, the size that it was shown with stops counting toward `used_bytes`, no more and no less.
 17. A write is never accepted with part of its query or body ignored, and a refused one changes nothing.
+18. Whatever is already saved still opens, and every saved index can still be decided, dropped and replaced, even if its columns couldn't be proposed today.
 
 ## Other rules
 - The administrator isn't a developer, and can't propose or decide. They can give a table a new owner, who takes over its open proposals.
@@ -34,6 +35,7 @@ None.
 - A developer's or a table's name is 1 to 128 of `a-z 0-9 _ - . @ $`, and doesn't begin with a dot.
 - An index has 1 to 32 different columns. A column's name has 1 to 128 characters, none of them control or invisible ones, and no space at either end. It's kept as written. Only the case of A to Z is ignored when columns are compared.
 - Invisible characters are Unicode's format and default-ignorable ones, and the few blanks that src/columns.stet lists. An index that's already saved with one can still be decided and dropped.
+- The space before a refused `ASC` is a plain one. A name with a no-break space there is accepted, as a different column.
 - An index covers one with exactly the same columns. If several cover a proposal, the refusal names the oldest.
 - Approving a covered index gets 409 `covered`, which names the same index that the pending proposal shows. It stays pending, and can be rejected, or approved once nothing covers it.
 - An approval is checked for its owner, its status, cover and the budget, in that order. So one that's both covered and too large gets `covered`.

@@ -94,6 +94,7 @@ A list is `{"items": […], "next": …}`. Pass `next` as `?from=` for the follo
 Input that a route doesn't take gets 400, and changes nothing:
 - **Query names.** Lists take `from` and `limit`, and the list of proposals also takes `table` and `status`. Any other name is refused, and the error's `field` gives it. Only `/healthz` ignores its query.
 - **Bodies.** A write takes only the fields above. Approving, rejecting, canceling, proposing a drop, and replacing or revoking a token take either no body or `{}`.
+- **Columns.** Give each column's bare name separately, as in `["surname","city"]`. In a new proposal, a name can't have a double quote, a backquote, a square bracket or a comma, or end in a space and `ASC`, in any case. An index that was saved with such a name can still be decided, dropped and replaced.
 
 An error is `{"error": code, "message": …}`. A 409's code is `covered`, which has the responsible index in `covered_by`, or `over_budget`, `wrong_status`, `not_droppable`, `budget_below_use`, `name_taken`, `table_is_full` or `too_many_pending`.
 
@@ -118,6 +119,7 @@ A replacement's new index takes the stages of a create, and its old ones those o
 
 - **Closed proposals are kept for ever,** in memory as well as on disk, and no quota counts them. An ordinary one takes about 0.5 KB of memory, so 100,000 take about 50 MB. Those with the most and longest columns are far bigger, and about 10,000 of them fill a server with 256 MB. New proposals then get 507. A replacement also keeps its old indexes' columns, so the largest takes about 300 KB, and fewer than 1,000 of those would fill it.
 - **Only the case of A to Z is ignored when columns are compared.** So `É` and `é`, an accent typed as one character or two, and a plain or a no-break space all make different columns, and neither covers the other.
+- **A column's name isn't read as SQL.** So `city DESC` and `people.city` are different columns from `city`, and neither covers it or is covered by it. The same goes for a name such as `[city]` that an earlier version saved.
 - **Existing indexes are recorded by proposing, approving and finishing each in turn, narrowest first.** One that's already covered, as an exact copy always is, can't be recorded. Its space isn't counted, and its drop can't be proposed.
 
 NOTES.md has the smaller rules.
@@ -129,7 +131,7 @@ NOTES.md has the smaller rules.
 - When an index is proposed, no other covers it, apart from those that it replaces.
 - A new index is within the quotas, as the service counts them. That the count misses no index is only tested.
 - No index is approved while another on its table covers it. It may become covered afterward, and one that an earlier version approved may be covered already.
-- A new index's columns pass the check for invisible characters. Which characters that catches is only tested.
+- A new index's columns pass the checks for invisible characters and for bare names. Which names those catch is only tested.
 - An index keeps the table, columns and size that were proposed. The one exception is that it takes its real size, if one is given, as it's built.
 - An index is added, removed or given a new stage only along with its proposal.
 - An index at the stage `built` has no open (pending or approved) proposal. Any other index has exactly one, and is at the stage that the tables above give.

@@ -21,7 +21,10 @@ fn has_repeat(names: [ColumnName]) -> Bool {
 
 // What may be proposed. Columns is a stored type, and has to go on accepting whatever was saved, so
 // any stricter rule goes here.
-pub type NewColumns = Columns where are_visible(it), "can't have invisible characters"
+pub type NewColumns = Columns
+  where are_visible(it), "can't have invisible characters",
+    are_bare(it),
+    "can't have quotes, brackets, commas or a final ASC, so give each column's bare name separately"
 
 // Unicode files these under symbols, letters or marks, but they're drawn as nothing.
 const blanks = [
@@ -42,9 +45,7 @@ pub fn are_visible(names: [ColumnName]) -> Bool {
 
 // Whether the names are free of what SQL puts around and between an index's columns. With that, one
 // column could be written in several ways, and none would cover another.
-pub fn are_bare(names: [ColumnName]) -> Bool {
-  not names.any(name => has_sql_syntax(name))
-}
+pub fn are_bare(names: [ColumnName]) -> Bool { not names.any(name => has_sql_syntax(name)) }
 
 const sql_punctuation = ascii_set("\"`[],")
 
