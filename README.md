@@ -10,6 +10,8 @@ An HTTP service where developers propose database indexes, or dropping or replac
 
 `ADMIN_TOKEN` is the administrator's token, of at least 16 bytes. It listens on `HOST` and `PORT` (127.0.0.1:8080), and saves its data in the folder `DATA` (data/).
 
+**Make sure that `ADMIN_TOKEN` doesn't begin or end with a space or a tab, and has no line break anywhere.** Nobody can send such a token, so the service starts, and the administrator gets 401 for everything. A token that's copied from a file often ends in a newline, which `ADMIN_TOKEN=$(cat FILE)` drops. The service can't check for this, because the runtime holds the token and never lets the program read it. Spaces inside a token are fine.
+
     api() { curl -s -H "Authorization: Bearer $1" "127.0.0.1:8080$2" "${@:3}"; echo; }
     field() { grep -o "\"$1\":\"[^\"]*" | head -1 | cut -d'"' -f4; }
 

@@ -56,6 +56,13 @@ test "the server won't start without an administrator's token of 16 bytes" {
   })
 }
 
+test "the administrator's token can have spaces inside it" {
+  token = "correct horse battery staple"
+  scenarios.run(main, settings: ["ADMIN_TOKEN={token}"], () => {
+    expect with_token("admin", token).get("/developers").status() == 200
+  })
+}
+
 test "a developer's name is well formed, and stays taken after a crash" {
   with_server(() => {
     for name in ["", "ADMIN_TOKEN", "key:ann", "a/b", "..", "a".repeat(129)] {
