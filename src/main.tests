@@ -950,6 +950,34 @@ test "a proposal replaces up to 16 different built indexes of its table, and hol
   })
 }
 
+// Which of these ids a refusal's message has.
+fn ids_named(refusal: Reply, ids: [Text]) -> List<Text> {
+  ids.filter(id => refusal.text_at("message").contains(id))
+}
+
+test "a refused replacement gives the id that decided the answer, and no other" {
+  with_board(budget_bytes: 1_000, (ann, bo) => {
+    (a, b) = (built(ann, ["a"], 100), built(ann, ["b"], 100))
+    drop = propose_drop(bo, b).text_at("id")
+    client = bo.with_header("idempotency-key", "k")
+
+    busy = propose_replacement(client, ["c"], 100, [a, b])
+    expect is_conflict(busy, "not_droppable") and ids_named(busy, [a, b, drop]) == [b]
+
+    missing = propose_replacement(client, ["c"], 100, [a, "nope", b])
+    expect missing.status() == 404 and missing.text_at("error") == "not_found"
+    expect ids_named(missing, [a, "nope", b]) == ["nope"]
+    expect sizes() == "built 100, drop_proposed 100"
+
+    for odd in [`"\`, "two\nlines", "名".repeat(20_000)] {
+      expect ids_named(propose_replacement(client, ["c"], 100, [odd]), [odd]) == [odd]
+    }
+
+    // None of those refusals has used up the idempotency key.
+    expect propose_replacement(client, ["c"], 100, [a]).status() == 201
+  })
+}
+
 test "any index that a replacement leaves out can cover it" {
   with_board(budget_bytes: 1_000, (ann, bo) => {
     (a, ab) = (built(ann, ["a"], 100), built(ann, ["a", "b"], 200))
