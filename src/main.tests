@@ -1834,12 +1834,12 @@ fn Model.propose(
 
   for id in old_ids {
     index = @indexes(asked.table).first_where(it => it.id == id) else {
-      expect reply.status() == 404
+      expect reply.status() == 404 and ids_named(reply, old_ids) == [id]
       return
     }
 
     if index.stage != "built" {
-      expect is_conflict(reply, "not_droppable")
+      expect is_conflict(reply, "not_droppable") and ids_named(reply, old_ids) == [id]
       return
     }
 
