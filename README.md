@@ -47,7 +47,7 @@ One proposal can swap old indexes for a new one. Going on from above, a wider in
 | done | `built` | gone | the new size, or its real one if that's given |
 | rejected or canceled | gone | `built` | the old ones' total |
 
-- **`replaces` takes up to 16 different ids.** Each has to be an index of this table (else 404) that's `built` (else 409 `not_droppable`), and the first that isn't decides the answer. Left out or empty, the proposal is an ordinary one.
+- **`replaces` takes up to 16 different ids.** Each has to be an index of this table (else 404) that's `built` (else 409 `not_droppable`), and the first that isn't decides the answer. The message gives that id. Left out or empty, the proposal is an ordinary one.
 - **The old indexes never cover the new one,** so it may be narrower than they are, or have the same columns. Any other index can still cover it.
 - **Approval needs only the growth,** which is what `over_budget` gives as the bytes needed. Space that's saved is freed when it's done.
 - **The proposal's `replaces`** lists each old index's `id`, `columns`, `size_bytes` and `covered_by_new`, even after it closes. If `covered_by_new` is false, some lookups may lose their index.
@@ -144,6 +144,7 @@ NOTES.md has the smaller rules.
 
 **Proved of the functions that today's routes call** (src/board.stet and src/privacy.stet):
 - A developer's proposal for a registered table is refused only for cover, a full quota, or replacing something that isn't a built index of that table. A refusal for cover picks the oldest covering index. Here and below, the indexes that a proposal replaces don't count as cover against it.
+- The check on a replacement's old indexes picks the first id that isn't a built index of the table.
 - A proposal to drop is accepted exactly when a developer makes it and the index is built.
 - An owner can always reject a pending proposal, and can approve it unless its new index is covered or wouldn't fit. A replacement needs room only for its growth.
 - An approval of a pending index is refused as `covered` exactly when another covers it, whether or not it would fit. That refusal also picks the oldest.
@@ -167,7 +168,7 @@ NOTES.md has the smaller rules.
 
 **Only tested:**
 - Sign-in, replacing and revoking tokens, that no token is written to disk, and that a developer's writes reveal nothing of another's token.
-- Who may read, the checks on input, that the administrator's valid requests are accepted and saved as sent, and which error a refusal other than `covered` gets. That includes which of a replacement's old indexes decides the answer, and the bytes that `over_budget` gives.
+- Who may read, the checks on input, that the administrator's valid requests are accepted and saved as sent, and which error a refusal other than `covered` gets. That includes the id in a refused replacement's message, and the bytes that `over_budget` gives.
 - That no route ignores a query name, and no write ignores part of its body. Those tests try every route that the server has.
 - The JSON of replies and lists, which is compared with a plain model. That includes a pending proposal's showing the same `covered_by` as its refused approval, `covered_by_new`, and the order of `makes_redundant`.
 - That data which was saved before replacements, and before cover was checked at approval, still opens. Its redundant index can be marked done, with or without a real size, and its built one replaced. test/redundant-index-data/ has those files.

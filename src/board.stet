@@ -18,6 +18,8 @@ pub type Refusal =
   | too_many_pending
   | no_such_index
   | not_droppable(Stage)
+  | no_such_old_index(id: Text)
+  | not_replaceable(id: Text, stage: Stage)
   | no_such_proposal
   | not_the_owner
   | wrong_status(Status)
@@ -174,11 +176,27 @@ spec fn can_replace(state: State, table: Str, ids: [Text]) -> Bool {
   }
 }
 
+spec fn is_first_at_fault(state: State, table: Str, ids: [Text], id: Str) -> Bool {
+  any at in 0..ids.size {
+    ids[at] == id and can_replace(state, table, ids[..at]) and not can_replace(state, table, [id])
+  }
+}
+
 // Describes the indexes that a proposal would replace, or refuses the first that it can't.
 fn find_replaced(state: State, table: Str, ids: ReplacedIds) -> OldIndexes {
   claim succeeds == can_replace(state, table, ids)
   claim if fails {
-    fails Refusal.no_such_index or fails Refusal.not_droppable(_)
+    fails Refusal.no_such_old_index(_) or fails Refusal.not_replaceable(_, _)
+  }
+
+  claim if fails Refusal.no_such_old_index(id) {
+    is_first_at_fault(state, table, ids, id) and state.indexes.row(id)?.table != table
+  }
+
+  claim if fails Refusal.not_replaceable(id, stage) {
+    is_first_at_fault(state, table, ids, id)
+      and state.indexes.row(id) is some(index)
+      and (index.table == table and index.stage == stage)
   }
 
   claim if succeeds { result.map(it => it.id) == ids }
@@ -195,9 +213,9 @@ fn find_replaced(state: State, table: Str, ids: ReplacedIds) -> OldIndexes {
 
   var found = List<OldIndex>()
   for id in ids {
-    index = state.indexes.get(id) else fail Refusal.no_such_index
-    if index.table != table { fail Refusal.no_such_index }
-    if index.stage is not :built { fail Refusal.not_droppable(index.stage) }
+    index = state.indexes.get(id) else fail Refusal.no_such_old_index(id)
+    if index.table != table { fail Refusal.no_such_old_index(id) }
+    if index.stage is not :built { fail Refusal.not_replaceable(id, index.stage) }
     found.push(OldIndex { id, columns: index.columns, size_bytes: index.size_bytes })
   }
 

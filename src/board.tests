@@ -40,7 +40,8 @@ test "a replacement counts toward the quotas, which are checked after its old in
   for number in 1..100 { _ = propose(edit state, "bo", "c{number}") }
   expect propose(edit state, "bo", "extra") fails :too_many_pending
   expect propose(edit state, "bo", "b", [second]) fails :too_many_pending
-  expect propose(edit state, "bo", "b", [first]) fails :not_droppable(:drop_proposed)
+  expect propose(edit state, "bo", "b", [first]) fails e
+    and e == :not_replaceable(first, :drop_proposed)
 
   for number in 102..1_000 { _ = propose(edit state, "developer{number}", "c{number}") }
   expect propose(edit state, "cy", "b", [second]) fails :table_is_full
@@ -142,9 +143,10 @@ fn propose_in_both(
 ) {
   var tx = tx_for(state, "bo")
   columns: Columns = letters.char_list().map<ColumnName>(letter => "{letter}")
-  if not drops.all(id => model.can_drop(id)) {
-    expect propose_index(edit state, edit tx, "people", columns, size, drops) fails :no_such_index
-      | :not_droppable(_)
+  if drops.first_where(id => not model.can_drop(id)) is some(at_fault) {
+    expect propose_index(edit state, edit tx, "people", columns, size, drops) fails e
+      and e is :no_such_old_index(id) | :not_replaceable(id, _)
+      and id == at_fault
     return
   }
 

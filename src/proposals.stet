@@ -122,6 +122,13 @@ fn covered_reply(take covered_by: IndexView) -> Response {
   http.json(409, json.encode(CoveredReply { error: "covered", message, covered_by }))
 }
 
+// An `error.Error` is logged, so its message can't have text that the caller sent, and this can.
+data ErrorReply is Json { error: Text, message: Text }
+
+fn error_reply(status: u16, code: Str, message: Str) -> Response {
+  http.json(status, json.encode(ErrorReply { error: code, message }))
+}
+
 fn refuse(state: State, refusal: Refusal) -> Response {
   fail match refusal {
     :covered(id) => return covered_reply(index_view(state, id))
@@ -140,6 +147,13 @@ fn refuse(state: State, refusal: Refusal) -> Response {
     :not_droppable(stage) => error.conflict(
       "Only an index at the stage built can be dropped, and this one is at {stage}.",
       code: "not_droppable",
+    )
+    :no_such_old_index(id) =>
+      return error_reply(404, "not_found", "This table has no index with the id {id}.")
+    :not_replaceable(id, stage) => return error_reply(
+      409,
+      "not_droppable",
+      "Only an index at the stage built can be replaced, and {id} is at {stage}.",
     )
     :no_such_proposal => error.not_found("There is no such proposal.")
     :not_the_owner => error.forbidden("Only the table's owner can do that.", code: "not_the_owner")
