@@ -374,7 +374,7 @@ test "approvals can fill a budget exactly, and no more" {
     large = proposed(bo, ["b"], 41)
     refusal = act(ann, large, "approve")
     expect is_conflict(refusal, "over_budget")
-    expect refusal.text_at("message") == "The index needs 41 bytes, and the table has 40 free."
+    expect refusal.text_at("message") == "This would add 41 bytes to the table, which has 40 free."
     succeeds_in(ann, proposed(bo, ["c"], 40), ["approve"])
 
     // A budget can't go below what's in use. Raising it lets the refused proposal through.
@@ -896,7 +896,8 @@ test "a replacement that's rejected, or canceled after a crash, leaves its old i
     too_large = replacement(bo, ["a", "b"], 1_001, [a])
     refusal = act(ann, too_large, "approve")
     expect is_conflict(refusal, "over_budget")
-    expect refusal.text_at("message") == "The index needs 401 bytes, and the table has 400 free."
+    expect refusal.text_at("message")
+      == "This would add 401 bytes to the table, which has 400 free."
     succeeds_in(ann, too_large, ["reject"])
     expect standings() == [Standing { id: a, stage: "built" }]
 
@@ -1178,13 +1179,31 @@ test "a real size that doesn't fit is refused, and can be sent again once there'
     before = bo.get("/proposals/{a}").body
     refusal = finish_at(ann, a, 301)
     expect is_conflict(refusal, "over_budget")
-    expect refusal.text_at("message") == "The index needs 101 bytes, and the table has 100 free."
+    expect refusal.text_at("message")
+      == "This would add 101 bytes to the table, which has 100 free."
     expect is_conflict(finish_at(ann, a, 1_000_000_000_000_000), "over_budget")
     expect bo.get("/proposals/{a}").body == before
     expect sizes() == "approved 200, approved 700" and used_bytes() == 900
 
     expect finish_at(ann, b, 699).status() == 200 and finish_at(ann, a, 301).status() == 200
     expect sizes() == "built 301, built 699" and used_bytes() == 1_000
+  })
+}
+
+fn is_over_budget(reply: Reply, added_bytes: Int, free_bytes: Int) -> Bool {
+  is_conflict(reply, "over_budget")
+    and reply.text_at("message")
+      == "This would add {added_bytes} bytes to the table, which has {free_bytes} free."
+}
+
+test "a real size, an index or a replacement that doesn't fit is told what it would add" {
+  with_board(budget_bytes: 1_000, (ann, bo) => {
+    (z, a) = (built(ann, ["z"], 300), after_approval(ann, proposed(bo, ["a"], 600)))
+    expect is_over_budget(finish_at(ann, a, 701), 101, 100)
+    expect is_over_budget(act(ann, proposed(bo, ["b"], 250), "approve"), 250, 100)
+    expect is_over_budget(act(ann, replacement(bo, ["z", "y"], 450, [z]), "approve"), 150, 100)
+    expect used_bytes() == 900
+    expect finish_at(ann, a, 700).status() == 200 and used_bytes() == 1_000
   })
 }
 
