@@ -1207,6 +1207,43 @@ test "a real size, an index or a replacement that doesn't fit is told what it wo
   })
 }
 
+type SmallSize = Int where 1 <= it <= 1_000
+
+// This doesn't work the figures out. It raises the budget, and sees what the same step then adds.
+test "over_budget gives what the refused step goes on to add, and the room that there was" (
+  old_bytes: SmallSize?,
+  estimate: SmallSize?,
+  free_bytes: u8,
+  excess: SmallSize,
+) {
+  with_board(budget_bytes: 10_000, (ann, bo) => {
+    olds = if old_bytes is some(size) { [built(ann, ["a"], size)] } else { List<Text>() }
+
+    // With an estimate, it's the real size that's too large.
+    too_large = max(old_bytes else 0, estimate else 0) + Int(free_bytes) + excess
+    id = replacement(bo, ["b"], estimate else too_large, olds)
+    if estimate is not none { succeeds_in(ann, id, ["approve"]) }
+    (action, body) = if estimate is none {
+      ("approve", "")
+    } else {
+      ("done", json.object().put("actual_bytes", too_large).finish())
+    }
+
+    before = used_bytes()
+    set_budget(before + Int(free_bytes))
+    refusal = ann.post("/proposals/{id}/{action}", body)
+
+    set_budget(10_000)
+    expect ann.post("/proposals/{id}/{action}", body).status() == 200
+    expect is_over_budget(refusal, used_bytes() - before, free_bytes)
+  })
+}
+
+fn set_budget(budget_bytes: Int) {
+  body = json.object().put("budget_bytes", budget_bytes).finish()
+  expect admin().patch("/tables/people", body).status() == 200
+}
+
 test "on a full table, a replacement can be built in its old index's space, and no more" {
   with_board(budget_bytes: 1_000, (ann, bo) => {
     id = after_approval(ann, replacement(bo, ["a", "b"], 400, [built(ann, ["a"], 600)]))
@@ -1922,7 +1959,7 @@ fn Model.decide(edit self, client: TestClient, user: Str, at: Int, verb: Verb) {
     expect is_conflict(reply, "covered")
       and json.decode<ShownIndex>(reply.json_at("covered_by")) == cover
   } else if takes_space and @used(table.name) + growth > table.budget_bytes {
-    expect is_conflict(reply, "over_budget")
+    expect is_over_budget(reply, growth, table.budget_bytes - @used(table.name))
   } else {
     @proposals[at].status = verb.leaves
     @proposals[at].decisions.push(ShownDecision { status: verb.leaves, by: user })
@@ -1943,7 +1980,8 @@ fn Model.finish_at(edit self, client: TestClient, user: Str, at: Int, actual_byt
   } else if proposal.kind == "drop" {
     expect reply.status() == 400
   } else if finished.used(table.name) > table.budget_bytes {
-    expect is_conflict(reply, "over_budget")
+    used = @used(table.name)
+    expect is_over_budget(reply, finished.used(table.name) - used, table.budget_bytes - used)
   } else {
     self = finished
     expect reply.status() == 200 and json.decode<ShownProposal>(reply.body) == @proposals[at]
