@@ -49,7 +49,7 @@ None.
 - A request's query names, and the body of a write that needs none, are checked after its sign-in and role, and before anything is looked up. Of several unknown names, the refusal gives the first. A read's body is ignored.
 - Marking a proposal done is checked for its query, its body's form, its owner, its status, a real size on a drop and the budget, in that order. An `actual_bytes` of null gets 400, like any other value that isn't a size.
 - A real size that doesn't fit gets 409 `over_budget`, and changes nothing. The owner can send it again once there's room, cancel, or mark it done without a size, and the index then keeps its estimate for good.
-- A real size needs only what it has beyond the space that's already held for the proposal, and that's what `over_budget` gives as the bytes needed.
+- A real size needs only what it has beyond the space that's already held for the proposal, and that's what `over_budget` says it would add.
 - An index that wouldn't fit can still be proposed. Its approval is refused, and it stays pending.
 - A budget can't be lowered below what the table uses.
 - Canceling an approved drop makes the index cover again, even if an equal one was proposed or approved meanwhile. That one stays, but if it's still pending, it can't be approved while it's covered.

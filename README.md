@@ -49,7 +49,7 @@ One proposal can swap old indexes for a new one. Going on from above, a wider in
 
 - **`replaces` takes up to 16 different ids.** Each has to be an index of this table (else 404) that's `built` (else 409 `not_droppable`), and the first that isn't decides the answer. The message gives that id. Left out or empty, the proposal is an ordinary one.
 - **The old indexes never cover the new one,** so it may be narrower than they are, or have the same columns. Any other index can still cover it.
-- **Approval needs only the growth,** which is what `over_budget` gives as the bytes needed. Space that's saved is freed when it's done.
+- **Approval needs only the growth,** which is what `over_budget` says it would add. Space that's saved is freed when it's done.
 - **The proposal's `replaces`** lists each old index's `id`, `columns`, `size_bytes` and `covered_by_new`, even after it closes. If `covered_by_new` is false, some lookups may lose their index.
 - **An index has `replaced_by`,** the proposal's id, while an open replacement would remove it.
 - **Every pending proposal for a new index has `makes_redundant`,** whether or not it replaces any. That lists the ids of the `built` indexes that the new one covers, oldest first.
@@ -98,7 +98,7 @@ Input that a route doesn't take gets 400, and changes nothing:
 - **Bodies.** A write takes only the fields above. Approving, rejecting, canceling, proposing a drop, and replacing or revoking a token take either no body or `{}`.
 - **Columns.** Give each column's bare name separately, as in `["surname","city"]`. In a new proposal, a name can't have a double quote, a backquote, a square bracket or a comma, or end in a space and `ASC`, in any case. An index that was saved with such a name can still be decided, dropped and replaced.
 
-An error is `{"error": code, "message": …}`. A 409's code is `covered`, which has the responsible index in `covered_by`, or `over_budget`, `wrong_status`, `not_droppable`, `budget_below_use`, `name_taken`, `table_is_full` or `too_many_pending`.
+An error is `{"error": code, "message": …}`. A 409's code is `covered`, which has the responsible index in `covered_by`, or `over_budget`, `wrong_status`, `not_droppable`, `budget_below_use`, `name_taken`, `table_is_full` or `too_many_pending`. An `over_budget` reads "This would add 101 bytes to the table, which has 100 free.", where the first figure is how much `used_bytes` would grow.
 
 ## Cover and space
 

@@ -160,7 +160,7 @@ fn refuse(state: State, refusal: Refusal) -> Response {
     :wrong_status(status) => error.conflict("The proposal is {status}.", code: "wrong_status")
     :drop_has_no_size => error.bad_request("A drop builds nothing, so it takes no actual_bytes.")
     :over_budget(needed_bytes, free_bytes) => error.conflict(
-      "The index needs {needed_bytes} bytes, and the table has {free_bytes} free.",
+      "This would add {needed_bytes} bytes to the table, which has {free_bytes} free.",
       code: "over_budget",
     )
   }
