@@ -169,7 +169,7 @@ NOTES.md has the smaller rules.
 **Only tested:**
 - Sign-in, replacing and revoking tokens, that no token is written to disk, and that a developer's writes reveal nothing of another's token.
 - Who may read, the checks on input, that the administrator's valid requests are accepted and saved as sent, and which error a refusal other than `covered` gets. That includes the id in a refused replacement's message, and the bytes that `over_budget` gives.
-- That no route ignores a query name, and no write ignores part of its body. Those tests try every route that the server has.
+- That no route but `/healthz` ignores a query name, and no write ignores part of its body. Those tests try every route that the server has.
 - The JSON of replies and lists, which is compared with a plain model. That includes a pending proposal's showing the same `covered_by` as its refused approval, `covered_by_new`, and the order of `makes_redundant`.
 - That data which was saved before replacements, and before cover was checked at approval, still opens. Its redundant index can be marked done, with or without a real size, and its built one replaced. test/redundant-index-data/ has those files.
 - That saved indexes whose columns have brackets or commas still open, and can be decided, dropped and replaced. test/sql-column-data/ has those files.
