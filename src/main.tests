@@ -34,6 +34,12 @@ fn is_conflict(reply: Reply, code: Str) -> Bool {
   reply.status() == 409 and reply.text_at("error") == code
 }
 
+// Whether the reply is just this error, with no other field.
+fn is_error(reply: Reply, status: Int, code: Str, message: Str) -> Bool {
+  reply.status() == status
+    and reply.body == json.object().put("error", code).put("message", message).finish()
+}
+
 // ## Developers
 
 test "only the administrator registers developers" {
@@ -81,6 +87,21 @@ test "a token is never written to the disk" {
     reply = register_developer(admin().with_header("idempotency-key", "k"), "annabel")
     expect count_writes_containing("annabel") > 0
     expect count_writes_containing(reply.text_at("token")) == 0
+  })
+}
+
+test "a repeated registration doesn't show its token again, and its key registers nobody else" {
+  with_server(() => {
+    client = admin().with_header("idempotency-key", "k")
+    first = register_developer(client, "cy")
+    expect first.status() == 201
+    token = first.text_at("token")
+
+    repeat = register_developer(client, "cy")
+    expect is_conflict(repeat, "already_done") and not repeat.contains(token)
+    expect is_conflict(register_developer(client, "di"), "key_reused")
+    expect with_token("cy", token).get("/tables").status() == 200
+    expect admin().get("/developers").json_at("items") == `[{"name":"cy","has_token":true}]`
   })
 }
 
@@ -155,6 +176,37 @@ test "only the administrator changes an owner or a budget" {
     expect admin().patch("/tables/people", `{"budget_bytes":500}`).text_at("owner") == "ann"
     expect admin().patch("/tables/people", `{"owner":"bo"}`).int_at("budget_bytes") == 500
     expect ann.get("/tables/people").text_at("owner") == "bo"
+  })
+}
+
+test "a change of terms may be empty, and one that's refused changes neither term" {
+  with_board(budget_bytes: 1_000, (ann, bo) => {
+    _ = built(ann, ["a"], 100)
+    expect admin().patch("/tables/people", `{}`).status() == 200
+    expect admin().patch("/tables/people", `{"owner":null}`).status() == 400
+
+    refusal = admin().patch("/tables/people", `{"owner":"bo","budget_bytes":99}`)
+    expect is_error(refusal, 409, "budget_below_use", "The table already uses 100 bytes.")
+    expect bo.get("/tables/people").body
+      == `{"name":"people","owner":"ann","budget_bytes":1000,"used_bytes":100}`
+  })
+}
+
+test "a missing table or proposal is refused in the same words by reads and writes" {
+  with_board((ann, _) => {
+    for refusal in [
+      ann.get("/tables/nope"),
+      ann.get("/tables/nope/indexes"),
+      ann.get("/proposals?table=nope"),
+      admin().patch("/tables/nope", `{}`),
+      propose(ann, ["a"], 1, table: "nope"),
+    ] {
+      expect is_error(refusal, 404, "not_found", "There is no such table.")
+    }
+
+    for refusal in [ann.get("/proposals/nope"), act(ann, "nope", "approve")] {
+      expect is_error(refusal, 404, "not_found", "There is no such proposal.")
+    }
   })
 }
 
@@ -577,6 +629,24 @@ test "proposals are listed oldest first, by table and by status" {
   })
 }
 
+test "a page has 50 items unless it asks for 1 to 200, and a query name is given once" {
+  with_board(budget_bytes: 1_000, (_, bo) => {
+    ids = List.filled_by(51, at => proposed(bo, ["c{at}"], 1))
+    expect listed_ids("/proposals") == ids[..50]
+    expect listed_ids("/proposals?from={bo.get("/proposals").text_at("next")}") == [ids[50]]
+
+    for path in ["/proposals?limit=200", "/proposals?limit=200&table=&status="] {
+      expect listed_ids(path) == ids and bo.get(path).json_at("next") == "null"
+    }
+
+    for query in [
+      "limit=0", "limit=201", "limit=x", "limit=1&limit=2", "status=pending&status=done",
+    ] {
+      expect bo.get("/proposals?{query}").status() == 400
+    }
+  })
+}
+
 test "following `next` reaches each item of a list once, in order" {
   with_board((_, bo) => {
     _ = developer("cy")
@@ -914,6 +984,19 @@ test "a replacement that's rejected, or canceled after a crash, leaves its old i
   })
 }
 
+test "canceling a replacement can leave two equal indexes, which both use the budget" {
+  with_board(budget_bytes: 1_000, (ann, bo) => {
+    first = built(ann, ["a"], 100)
+    id = after_approval(ann, replacement(bo, ["b"], 150, [first]))
+    second = built(ann, ["a"], 200)
+    expect used_bytes() == 350
+
+    succeeds_in(ann, id, ["cancel"])
+    expect listed_ids("/tables/people/indexes") == [first, second]
+    expect sizes() == "built 100, built 200" and used_bytes() == 300
+  })
+}
+
 test "a proposal replaces up to 16 different built indexes of its table, and holds them" {
   with_board(budget_bytes: 1_000, (ann, bo) => {
     (a, b) = (built(ann, ["a"], 100), proposed(bo, ["b"], 100))
@@ -976,6 +1059,23 @@ test "a refused replacement gives the id that decided the answer, and no other" 
 
     // None of those refusals has used up the idempotency key.
     expect propose_replacement(client, ["c"], 100, [a]).status() == 201
+  })
+}
+
+test "a drop and a replacement each have their own words for a busy or a missing index" {
+  with_board(budget_bytes: 1_000, (ann, bo) => {
+    a = built(ann, ["a"], 100)
+    expect propose_drop(bo, a).status() == 201
+
+    not_dropped =
+      "Only an index at the stage built can be dropped, and this one is at drop_proposed."
+    expect is_error(propose_drop(bo, a), 409, "not_droppable", not_dropped)
+    not_replaced = "Only an index at the stage built can be replaced, and {a} is at drop_proposed."
+    expect is_error(propose_replacement(bo, ["b"], 100, [a]), 409, "not_droppable", not_replaced)
+
+    expect is_error(propose_drop(bo, "nope"), 404, "not_found", "There is no such index.")
+    missing = propose_replacement(bo, ["b"], 100, ["nope"])
+    expect is_error(missing, 404, "not_found", "This table has no index with the id nope.")
   })
 }
 
@@ -1370,6 +1470,26 @@ test "a query is checked after the route and the caller's role, and its names ar
 
     expect ann.call("HEAD", "/tables?limit=1", "").status() == 200
     expect ann.call("HEAD", "/tables?extra=1", "").status() == 400
+  })
+}
+
+test "unwanted input is refused before any lookup, by its first name, and a read's body is ignored" {
+  with_board(budget_bytes: 1_000, (ann, _) => {
+    expect ann.post("/proposals/nope/approve", "").status() == 404
+    expect ann.post("/proposals/nope/approve?x=1", "").status() == 400
+    expect ann.post("/proposals/nope/approve", `{"x":1}`).status() == 400
+    expect is_refused_for(ann.get("/tables?zebra=1&apple=2"), "zebra")
+    expect ann.call("GET", "/tables", "nonsense").status() == 200
+  })
+}
+
+test "a body can have 65,536 bytes, and no more" {
+  with_board(budget_bytes: 1_000, (ann, bo) => {
+    id = proposed(bo, ["a"], 100)
+    for (size, status) in [(65_537, 413), (65_536, 200)] {
+      body = `{` + " ".repeat(size - 2) + `}`
+      expect ann.post("/proposals/{id}/approve", body).status() == status
+    }
   })
 }
 
