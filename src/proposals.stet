@@ -182,7 +182,7 @@ fn save(
   })
 }
 
-data NewIndex is Json { columns: NewColumns, size_bytes: IndexSize, replaces: ReplacedIds = [] }
+pub data NewIndex is Json { columns: NewColumns, size_bytes: IndexSize, replaces: ReplacedIds = [] }
 
 fn propose_index(caller: SignedIn<Text>, request: Request, name: Name, new: NewIndex) -> Response {
   save(
