@@ -216,15 +216,22 @@ fn propose(
   client: TestClient,
   columns: List<Text>,
   size_bytes: Int,
+  replaces: List<Text>? = none,
   table: Str = "people",
 ) -> Reply {
-  body = json.object().put("columns", columns).put("size_bytes", size_bytes)
+  var body = json.object().put("columns", columns).put("size_bytes", size_bytes)
+  if replaces is some(ids) { body = body.put("replaces", ids) }
   client.post("/tables/{table}/indexes", body.finish())
 }
 
 // Makes a proposal that has to be accepted, and returns its id.
-fn proposed(client: TestClient, columns: List<Text>, size_bytes: Int) -> Text {
-  reply = propose(client, columns, size_bytes)
+fn proposed(
+  client: TestClient,
+  columns: List<Text>,
+  size_bytes: Int,
+  replaces: List<Text>? = none,
+) -> Text {
+  reply = propose(client, columns, size_bytes, replaces)
   expect reply.status() == 201
   reply.text_at("id")
 }
@@ -301,7 +308,7 @@ test "a column that's copied from SQL doesn't get a covered index past the board
       "surname,city",
       "surname, city",
     ].map(name => propose(bo, [name], 100))
-      + [propose(bo, ["surname", "[city]"], 100), propose_replacement(bo, ["[city]"], 100, [city])]
+      + [propose(bo, ["surname", "[city]"], 100), propose(bo, ["[city]"], 100, replaces: [city])]
 
     for refusal in refusals {
       expect refusal.status() == 400
@@ -354,8 +361,8 @@ test "of two equal proposals that arrive together, one covers the other" {
 
 // ## Deciding
 
-fn act(client: TestClient, id: Str, action: Str) -> Reply {
-  client.post("/proposals/{id}/{action}", "")
+fn act(client: TestClient, id: Str, action: Str, body: Str = "") -> Reply {
+  client.post("/proposals/{id}/{action}", body)
 }
 
 fn succeeds_in(client: TestClient, id: Str, actions: [Str]) {
@@ -424,9 +431,7 @@ test "approvals can fill a budget exactly, and no more" {
   with_board((ann, bo) => {
     succeeds_in(ann, proposed(bo, ["a"], 60), ["approve"])
     large = proposed(bo, ["b"], 41)
-    refusal = act(ann, large, "approve")
-    expect is_conflict(refusal, "over_budget")
-    expect refusal.text_at("message") == "This would add 41 bytes to the table, which has 40 free."
+    expect is_over_budget(act(ann, large, "approve"), 41, 40)
     succeeds_in(ann, proposed(bo, ["c"], 40), ["approve"])
 
     // A budget can't go below what's in use. Raising it lets the refused proposal through.
@@ -851,34 +856,13 @@ test "an index is listed as redundant only while it's simply built" {
 
 // ## Replacing indexes
 
-fn propose_replacement(
-  client: TestClient,
-  columns: List<Text>,
-  size_bytes: Int,
-  replaces: List<Text>,
-  table: Str = "people",
-) -> Reply {
-  body =
-    json.object().put("columns", columns).put("size_bytes", size_bytes).put("replaces", replaces)
-  client.post("/tables/{table}/indexes", body.finish())
+fn indexes(table: Str = "people") -> List<ShownIndex> {
+  json.decode<List<ShownIndex>>(admin().get("/tables/{table}/indexes").json_at("items"))
 }
 
-// Proposes a replacement that has to be accepted, and returns its id.
-fn replacement(
-  client: TestClient,
-  columns: List<Text>,
-  size_bytes: Int,
-  replaces: List<Text>,
-) -> Text {
-  reply = propose_replacement(client, columns, size_bytes, replaces)
-  expect reply.status() == 201
-  reply.text_at("id")
-}
-
-data Standing is Json { id: Text, stage: Text, replaced_by: Text? = none }
-
-fn standings() -> List<Standing> {
-  json.decode<List<Standing>>(admin().get("/tables/people/indexes").json_at("items"))
+// Each index's id, its stage and the proposal that would replace it, oldest first.
+fn standings() -> List<(Text, Text, Text?)> {
+  indexes().map(it => (it.id, it.stage, it.replaced_by))
 }
 
 data ShownOldIndex is Json { id: Text, columns: List<Text>, size_bytes: Int, covered_by_new: Bool }
@@ -890,32 +874,25 @@ fn old_indexes(id: Str) -> List<ShownOldIndex> {
 test "a wider index replaces a narrow one, and needs only its growth" {
   with_board(budget_bytes: 1_000, (ann, bo) => {
     narrow = built(ann, ["surname"], 600)
-    reply = propose_replacement(bo, ["surname", "city"], 700, [narrow])
+    reply = propose(bo, ["surname", "city"], 700, replaces: [narrow])
     expect reply.status() == 201 and reply.text_at("kind") == "replace"
     wide = reply.text_at("id")
     listed = [
       ShownOldIndex { id: narrow, columns: ["surname"], size_bytes: 600, covered_by_new: true },
     ]
     expect reply.json_at("replaces") == json.encode(listed) and used_bytes() == 600
-    expect standings() == [
-      Standing { id: narrow, stage: "drop_proposed", replaced_by: wide },
-      Standing { id: wide, stage: "proposed" },
-    ]
+    expect standings() == [(narrow, "drop_proposed", wide), (wide, "proposed", none)]
 
     expect act(bo, wide, "approve").status() == 403
     succeeds_in(ann, wide, ["approve"])
     expect used_bytes() == 700
-      and standings() == [
-        Standing { id: narrow, stage: "drop_approved", replaced_by: wide },
-        Standing { id: wide, stage: "approved" },
-      ]
+      and standings() == [(narrow, "drop_approved", wide), (wide, "approved", none)]
 
     email = proposed(bo, ["email"], 400)
     expect is_conflict(act(ann, email, "approve"), "over_budget")
 
     succeeds_in(ann, wide, ["done"])
-    expect standings()
-      == [Standing { id: wide, stage: "built" }, Standing { id: email, stage: "proposed" }]
+    expect standings() == [(wide, "built", none), (email, "proposed", none)]
     expect used_bytes() == 700 and old_indexes(wide) == listed
   })
 }
@@ -923,7 +900,7 @@ test "a wider index replaces a narrow one, and needs only its growth" {
 test "the space that a replacement saves is freed only when it's done" {
   with_board(budget_bytes: 1_000, (ann, bo) => {
     (a, ab, _) = (built(ann, ["a"], 300), built(ann, ["a", "b"], 400), built(ann, ["c"], 200))
-    id = replacement(bo, ["a", "b", "d"], 500, [ab, a])
+    id = proposed(bo, ["a", "b", "d"], 500, replaces: [ab, a])
     expect old_indexes(id).map(it => it.id) == [ab, a]
 
     succeeds_in(ann, id, ["approve"])
@@ -941,7 +918,7 @@ test "an index can be narrowed, and that can be finished or canceled on a full t
   with_board(budget_bytes: 1_000, (ann, bo) => {
     wide = built(ann, ["a", "b"], 800)
     expect is_covered_by(propose(bo, ["a"], 300), wide)
-    reply = propose_replacement(bo, ["a"], 300, [wide])
+    reply = propose(bo, ["a"], 300, replaces: [wide])
     expect reply.status() == 201 and not reply.contains(`"covered_by"`)
     expect reply.json_at("replaces.0.covered_by_new") == "false"
 
@@ -963,15 +940,12 @@ test "an index can be narrowed, and that can be finished or canceled on a full t
 test "a replacement that's rejected, or canceled after a crash, leaves its old index built" {
   with_board(budget_bytes: 1_000, (ann, bo) => {
     a = built(ann, ["a"], 600)
-    too_large = replacement(bo, ["a", "b"], 1_001, [a])
-    refusal = act(ann, too_large, "approve")
-    expect is_conflict(refusal, "over_budget")
-    expect refusal.text_at("message")
-      == "This would add 401 bytes to the table, which has 400 free."
+    too_large = proposed(bo, ["a", "b"], 1_001, replaces: [a])
+    expect is_over_budget(act(ann, too_large, "approve"), 401, 400)
     succeeds_in(ann, too_large, ["reject"])
-    expect standings() == [Standing { id: a, stage: "built" }]
+    expect standings() == [(a, "built", none)]
 
-    id = replacement(bo, ["a", "b"], 1_000, [a])
+    id = proposed(bo, ["a", "b"], 1_000, replaces: [a])
     succeeds_in(ann, id, ["approve"])
     expect used_bytes() == 1_000
     expect is_conflict(admin().patch("/tables/people", `{"budget_bytes":999}`), "budget_below_use")
@@ -979,7 +953,7 @@ test "a replacement that's rejected, or canceled after a crash, leaves its old i
     kill()
     start([])
     succeeds_in(ann, id, ["cancel"])
-    expect standings() == [Standing { id: a, stage: "built" }] and used_bytes() == 600
+    expect standings() == [(a, "built", none)] and used_bytes() == 600
     expect not bo.get("/tables/people/indexes").contains("replaced_by")
   })
 }
@@ -987,7 +961,7 @@ test "a replacement that's rejected, or canceled after a crash, leaves its old i
 test "canceling a replacement can leave two equal indexes, which both use the budget" {
   with_board(budget_bytes: 1_000, (ann, bo) => {
     first = built(ann, ["a"], 100)
-    id = after_approval(ann, replacement(bo, ["b"], 150, [first]))
+    id = after_approval(ann, proposed(bo, ["b"], 150, replaces: [first]))
     second = built(ann, ["a"], 200)
     expect used_bytes() == 350
 
@@ -1002,7 +976,7 @@ test "a proposal replaces up to 16 different built indexes of its table, and hol
     (a, b) = (built(ann, ["a"], 100), proposed(bo, ["b"], 100))
     expect register_table(admin(), "orders", "ann", 100).status() == 201
     elsewhere = propose(bo, ["a"], 1, table: "orders").text_at("id")
-    expect propose_replacement(bo, ["a", "c"], 100, [elsewhere]).status() == 404
+    expect propose(bo, ["a", "c"], 100, replaces: [elsewhere]).status() == 404
     succeeds_in(ann, elsewhere, ["approve", "done"])
 
     for (status, ids) in List<(Int, List<Text>)>() + [
@@ -1015,22 +989,22 @@ test "a proposal replaces up to 16 different built indexes of its table, and hol
       (404, [""]),
       (404, ["x".repeat(60_000)]),
     ] {
-      expect propose_replacement(bo, ["a", "c"], 100, ids).status() == status
+      expect propose(bo, ["a", "c"], 100, replaces: ids).status() == status
     }
 
-    expect is_conflict(propose_replacement(bo, ["a", "c"], 100, [b, "unknown"]), "not_droppable")
-    expect is_conflict(propose_replacement(bo, ["a", "c"], 100, [a, b]), "not_droppable")
-    expect standings()[0] == Standing { id: a, stage: "built" }
+    expect is_conflict(propose(bo, ["a", "c"], 100, replaces: [b, "unknown"]), "not_droppable")
+    expect is_conflict(propose(bo, ["a", "c"], 100, replaces: [a, b]), "not_droppable")
+    expect standings()[0] == (a, "built", none)
 
     // The caller and the table come before that.
-    expect propose_replacement(admin(), ["a", "c"], 100, [b]).status() == 403
-    expect propose_replacement(bo, ["a", "c"], 100, [b], table: "lost").text_at("message")
+    expect propose(admin(), ["a", "c"], 100, replaces: [b]).status() == 403
+    expect propose(bo, ["a", "c"], 100, replaces: [b], table: "lost").text_at("message")
       == "There is no such table."
 
-    id = replacement(bo, ["a", "c"], 100, [a])
+    id = proposed(bo, ["a", "c"], 100, replaces: [a])
     if each(false, true) { succeeds_in(ann, id, ["approve"]) }
     expect is_conflict(propose_drop(bo, a), "not_droppable")
-    expect is_conflict(propose_replacement(bo, ["a", "c"], 100, [a]), "not_droppable")
+    expect is_conflict(propose(bo, ["a", "c"], 100, replaces: [a]), "not_droppable")
   })
 }
 
@@ -1045,20 +1019,20 @@ test "a refused replacement gives the id that decided the answer, and no other" 
     drop = propose_drop(bo, b).text_at("id")
     client = bo.with_header("idempotency-key", "k")
 
-    busy = propose_replacement(client, ["c"], 100, [a, b])
+    busy = propose(client, ["c"], 100, replaces: [a, b])
     expect is_conflict(busy, "not_droppable") and ids_named(busy, [a, b, drop]) == [b]
 
-    missing = propose_replacement(client, ["c"], 100, [a, "nope", b])
+    missing = propose(client, ["c"], 100, replaces: [a, "nope", b])
     expect missing.status() == 404 and missing.text_at("error") == "not_found"
     expect ids_named(missing, [a, "nope", b]) == ["nope"]
     expect sizes() == "built 100, drop_proposed 100"
 
     for odd in [`"\`, "two\nlines", "名".repeat(20_000)] {
-      expect ids_named(propose_replacement(client, ["c"], 100, [odd]), [odd]) == [odd]
+      expect ids_named(propose(client, ["c"], 100, replaces: [odd]), [odd]) == [odd]
     }
 
     // None of those refusals has used up the idempotency key.
-    expect propose_replacement(client, ["c"], 100, [a]).status() == 201
+    expect propose(client, ["c"], 100, replaces: [a]).status() == 201
   })
 }
 
@@ -1071,10 +1045,10 @@ test "a drop and a replacement each have their own words for a busy or a missing
       "Only an index at the stage built can be dropped, and this one is at drop_proposed."
     expect is_error(propose_drop(bo, a), 409, "not_droppable", not_dropped)
     not_replaced = "Only an index at the stage built can be replaced, and {a} is at drop_proposed."
-    expect is_error(propose_replacement(bo, ["b"], 100, [a]), 409, "not_droppable", not_replaced)
+    expect is_error(propose(bo, ["b"], 100, replaces: [a]), 409, "not_droppable", not_replaced)
 
     expect is_error(propose_drop(bo, "nope"), 404, "not_found", "There is no such index.")
-    missing = propose_replacement(bo, ["b"], 100, ["nope"])
+    missing = propose(bo, ["b"], 100, replaces: ["nope"])
     expect is_error(missing, 404, "not_found", "This table has no index with the id nope.")
   })
 }
@@ -1082,8 +1056,8 @@ test "a drop and a replacement each have their own words for a busy or a missing
 test "any index that a replacement leaves out can cover it" {
   with_board(budget_bytes: 1_000, (ann, bo) => {
     (a, ab) = (built(ann, ["a"], 100), built(ann, ["a", "b"], 200))
-    expect is_covered_by(propose_replacement(bo, ["A"], 50, [a]), ab)
-    id = replacement(bo, ["A"], 50, [a, ab])
+    expect is_covered_by(propose(bo, ["A"], 50, replaces: [a]), ab)
+    id = proposed(bo, ["A"], 50, replaces: [a, ab])
     expect old_indexes(id).map(it => it.covered_by_new) == [true, false]
 
     ac = proposed(bo, ["a", "c"], 100)
@@ -1102,9 +1076,9 @@ test "a replacement doesn't list its old index as redundant, and an empty one is
   with_board(budget_bytes: 1_000, (ann, bo) => {
     (a, ab, _) = (built(ann, ["a"], 100), built(ann, ["a", "b"], 100), built(ann, ["b"], 100))
     succeeds_in(ann, proposed(bo, ["a", "b", "c"], 100), ["reject"])
-    expect makes_redundant(propose_replacement(bo, ["a", "b", "c"], 100, [a])) == [ab]
+    expect makes_redundant(propose(bo, ["a", "b", "c"], 100, replaces: [a])) == [ab]
 
-    ordinary = propose_replacement(bo, ["z"], 100, [])
+    ordinary = propose(bo, ["z"], 100, replaces: [])
     expect ordinary.text_at("kind") == "create" and not ordinary.contains("replaces")
     expect makes_redundant(ordinary) == []
   })
@@ -1116,7 +1090,7 @@ test "of a drop and two replacements of one index that arrive together, one is a
     replies = simulate(only: [], () => tasks.map_index(3, i => if i == 0 {
       propose_drop(bo, index)
     } else {
-      propose_replacement(bo, ["a", "c{i}"], 10, [index])
+      propose(bo, ["a", "c{i}"], 10, replaces: [index])
     }))
 
     expect replies.count(reply => reply.status() == 201) == 1
@@ -1127,13 +1101,15 @@ test "of a drop and two replacements of one index that arrive together, one is a
 test "of two replacements whose approvals arrive together, only the one that fits succeeds" {
   with_board(budget_bytes: 1_000, (ann, bo) => {
     olds = [built(ann, ["a"], 300), built(ann, ["b"], 300)]
-    ids = [replacement(bo, ["a", "x"], 600, [olds[0]]), replacement(bo, ["b", "x"], 600, [olds[1]])]
+    ids = [
+      proposed(bo, ["a", "x"], 600, replaces: [olds[0]]),
+      proposed(bo, ["b", "x"], 600, replaces: [olds[1]]),
+    ]
     replies = simulate(only: [], () => tasks.map_index(2, i => act(ann, ids[i], "approve")))
     loser = replies.find_where(reply => is_conflict(reply, "over_budget")) else panic("both fit")
     expect replies[1 - loser].status() == 200 and used_bytes() == 900
     expect bo.get("/proposals/{ids[loser]}").text_at("status") == "pending"
-    expect standings()[loser]
-      == Standing { id: olds[loser], stage: "drop_proposed", replaced_by: ids[loser] }
+    expect standings()[loser] == (olds[loser], "drop_proposed", ids[loser])
   })
 }
 
@@ -1144,19 +1120,12 @@ fn after_approval(owner: TestClient, id: Str) -> Text {
   id
 }
 
-fn finish_with(client: TestClient, id: Str, body: Str) -> Reply {
-  client.post("/proposals/{id}/done", body)
-}
-
 fn finish_at(client: TestClient, id: Str, actual_bytes: Int) -> Reply {
-  finish_with(client, id, json.object().put("actual_bytes", actual_bytes).finish())
+  act(client, id, "done", json.object().put("actual_bytes", actual_bytes).finish())
 }
 
 // Each index's stage and size, oldest first.
-fn sizes() -> Text {
-  indexes = json.decode<List<ShownIndex>>(admin().get("/tables/people/indexes").json_at("items"))
-  indexes.map(it => "{it.stage} {it.size_bytes}").join(", ")
-}
+fn sizes() -> Text { indexes().map(it => "{it.stage} {it.size_bytes}").join(", ") }
 
 test "a real size that's under the estimate is shown, and frees the difference" {
   with_board(budget_bytes: 1_000, (ann, bo) => {
@@ -1194,13 +1163,13 @@ test "a real size that's over the estimate outlasts a kill, and is what a drop f
 
 test "a replacement takes a real size, and a later one counts it in the old total" {
   with_board(budget_bytes: 1_000, (ann, bo) => {
-    ab = after_approval(ann, replacement(bo, ["a", "b"], 400, [built(ann, ["a"], 600)]))
+    ab = after_approval(ann, proposed(bo, ["a", "b"], 400, replaces: [built(ann, ["a"], 600)]))
     expect used_bytes() == 600
     expect finish_at(ann, ab, 550).status() == 200
-    expect standings() == [Standing { id: ab, stage: "built" }]
+    expect standings() == [(ab, "built", none)]
     expect sizes() == "built 550" and used_bytes() == 550
 
-    abc = replacement(bo, ["a", "b", "c"], 700, [ab])
+    abc = proposed(bo, ["a", "b", "c"], 700, replaces: [ab])
     expect old_indexes(abc).map(it => it.size_bytes) == [550]
     succeeds_in(ann, abc, ["approve"])
     expect used_bytes() == 700
@@ -1213,7 +1182,7 @@ test "without a real size, an index keeps its estimate and its proposal shows no
   with_board(budget_bytes: 1_000, (ann, bo) => {
     ids = ["a", "b", "c"].map(column => after_approval(ann, proposed(bo, [column], 100)))
     for at, body in ["", `{}`, `{"actual_bytes":100}`] {
-      expect finish_with(ann, ids[at], body).status() == 200
+      expect act(ann, ids[at], "done", body).status() == 200
     }
 
     expect sizes() == "built 100, built 100, built 100" and used_bytes() == 300
@@ -1232,7 +1201,7 @@ test "a real size is a whole number in range, which the owner gives once it's ap
     expect is_conflict(finish_at(ann, id, 50), "wrong_status")
     succeeds_in(ann, id, ["approve"])
     for value in ["0", "-1", "1.5", `"50"`, "null", "true", "[50]", "1000000000000001", "1e99"] {
-      expect finish_with(ann, id, "\{\"actual_bytes\":{value}}").status() == 400
+      expect act(ann, id, "done", "\{\"actual_bytes\":{value}}").status() == 400
     }
 
     for body in [
@@ -1248,7 +1217,7 @@ test "a real size is a whole number in range, which the owner gives once it's ap
       `{`,
       "actual_bytes=50",
     ] {
-      expect finish_with(ann, id, body).status() == 400
+      expect act(ann, id, "done", body).status() == 400
     }
 
     expect finish_at(bo, id, 50).status() == 403
@@ -1268,7 +1237,7 @@ test "a drop takes no real size, which is checked after the owner and the status
     expect finish_at(bo, drop, 300).status() == 403 and finish_at(ann, drop, 300).status() == 400
     expect sizes() == "drop_approved 300" and used_bytes() == 300
 
-    expect finish_with(ann, drop, each("", `{}`)).status() == 200 and used_bytes() == 0
+    expect act(ann, drop, "done", each("", `{}`)).status() == 200 and used_bytes() == 0
   })
 }
 
@@ -1277,10 +1246,7 @@ test "a real size that doesn't fit is refused, and can be sent again once there'
     (a, b) =
       (after_approval(ann, proposed(bo, ["a"], 200)), after_approval(ann, proposed(bo, ["b"], 700)))
     before = bo.get("/proposals/{a}").body
-    refusal = finish_at(ann, a, 301)
-    expect is_conflict(refusal, "over_budget")
-    expect refusal.text_at("message")
-      == "This would add 101 bytes to the table, which has 100 free."
+    expect is_over_budget(finish_at(ann, a, 301), 101, 100)
     expect is_conflict(finish_at(ann, a, 1_000_000_000_000_000), "over_budget")
     expect bo.get("/proposals/{a}").body == before
     expect sizes() == "approved 200, approved 700" and used_bytes() == 900
@@ -1301,7 +1267,11 @@ test "a real size, an index or a replacement that doesn't fit is told what it wo
     (z, a) = (built(ann, ["z"], 300), after_approval(ann, proposed(bo, ["a"], 600)))
     expect is_over_budget(finish_at(ann, a, 701), 101, 100)
     expect is_over_budget(act(ann, proposed(bo, ["b"], 250), "approve"), 250, 100)
-    expect is_over_budget(act(ann, replacement(bo, ["z", "y"], 450, [z]), "approve"), 150, 100)
+    expect is_over_budget(
+      act(ann, proposed(bo, ["z", "y"], 450, replaces: [z]), "approve"),
+      150,
+      100,
+    )
     expect used_bytes() == 900
     expect finish_at(ann, a, 700).status() == 200 and used_bytes() == 1_000
   })
@@ -1321,7 +1291,7 @@ test "over_budget gives what the refused step goes on to add, and the room that 
 
     // With an estimate, it's the real size that's too large.
     too_large = max(old_bytes else 0, estimate else 0) + Int(free_bytes) + excess
-    id = replacement(bo, ["b"], estimate else too_large, olds)
+    id = proposed(bo, ["b"], estimate else too_large, replaces: olds)
     if estimate is not none { succeeds_in(ann, id, ["approve"]) }
     (action, body) = if estimate is none {
       ("approve", "")
@@ -1331,10 +1301,10 @@ test "over_budget gives what the refused step goes on to add, and the room that 
 
     before = used_bytes()
     set_budget(before + Int(free_bytes))
-    refusal = ann.post("/proposals/{id}/{action}", body)
+    refusal = act(ann, id, action, body)
 
     set_budget(10_000)
-    expect ann.post("/proposals/{id}/{action}", body).status() == 200
+    expect act(ann, id, action, body).status() == 200
     expect is_over_budget(refusal, used_bytes() - before, free_bytes)
   })
 }
@@ -1346,7 +1316,7 @@ fn set_budget(budget_bytes: Int) {
 
 test "on a full table, a replacement can be built in its old index's space, and no more" {
   with_board(budget_bytes: 1_000, (ann, bo) => {
-    id = after_approval(ann, replacement(bo, ["a", "b"], 400, [built(ann, ["a"], 600)]))
+    id = after_approval(ann, proposed(bo, ["a", "b"], 400, replaces: [built(ann, ["a"], 600)]))
     _ = built(ann, ["c"], 400)
     expect is_conflict(finish_at(ann, id, 601), "over_budget")
     expect sizes() == "drop_approved 600, approved 400, built 400" and used_bytes() == 1_000
@@ -1356,7 +1326,7 @@ test "on a full table, a replacement can be built in its old index's space, and 
       ("done", "", "built 400, built 400", 800),
       ("cancel", "", "built 600, built 400", 1_000),
     )
-    expect ann.post("/proposals/{id}/{action}", body).status() == 200
+    expect act(ann, id, action, body).status() == 200
     expect sizes() == left and used_bytes() == left_bytes
   })
 }
@@ -1414,16 +1384,16 @@ test "a write that needs no body refuses one, before it looks at the owner or th
   with_board(budget_bytes: 1_000, (ann, bo) => {
     id = proposed(bo, ["a"], 100)
     for client in [ann, bo] {
-      expect client.post("/proposals/{id}/approve", `{"actual_bytes":90}`).status() == 400
+      expect act(client, id, "approve", `{"actual_bytes":90}`).status() == 400
     }
 
-    expect ann.post("/proposals/{id}/approve", "nonsense").status() == 400
-    expect ann.post("/proposals/{id}/reject", `{"reason":"too big"}`).status() == 400
-    expect ann.post("/proposals/{id}/cancel", `{"reason":"early"}`).status() == 400
+    expect act(ann, id, "approve", "nonsense").status() == 400
+    expect act(ann, id, "reject", `{"reason":"too big"}`).status() == 400
+    expect act(ann, id, "cancel", `{"reason":"early"}`).status() == 400
     expect ann.get("/proposals/{id}").text_at("status") == "pending"
 
-    expect ann.post("/proposals/{id}/approve", `{}`).status() == 200
-    expect ann.post("/proposals/{id}/cancel", `{"reason":"late"}`).status() == 400
+    expect act(ann, id, "approve", `{}`).status() == 200
+    expect act(ann, id, "cancel", `{"reason":"late"}`).status() == 400
     succeeds_in(ann, id, ["done"])
 
     expect bo.post("/indexes/{id}/drop", `{"size_bytes":100}`).status() == 400
@@ -1488,7 +1458,7 @@ test "a body can have 65,536 bytes, and no more" {
     id = proposed(bo, ["a"], 100)
     for (size, status) in [(65_537, 413), (65_536, 200)] {
       body = `{` + " ".repeat(size - 2) + `}`
-      expect ann.post("/proposals/{id}/approve", body).status() == status
+      expect act(ann, id, "approve", body).status() == status
     }
   })
 }
@@ -1653,13 +1623,12 @@ test "an index that's approved in saved data can be given a real size" {
 test "a built index in saved data can be replaced" {
   with_old_data(redundant_index_data, ann => {
     [narrow, wide] = listed_ids("/tables/people/indexes") else panic("it has two indexes")
-    id = replacement(ann, ["surname", "town"], 600, [wide])
+    id = proposed(ann, ["surname", "town"], 600, replaces: [wide])
     succeeds_in(ann, id, ["approve", "done"])
 
     kill()
     start([])
-    expect standings()
-      == [Standing { id: narrow, stage: "approved" }, Standing { id, stage: "built" }]
+    expect standings() == [(narrow, "approved", none), (id, "built", none)]
     expect used_bytes() == 900 and old_indexes(id).map(it => it.columns) == [["surname", "city"]]
   })
 }
@@ -1679,12 +1648,12 @@ test "saved indexes whose columns aren't bare names can be decided, dropped and 
     expect drop.json_at("columns") == `["a,b"]`
     succeeds_in(ann, drop.text_at("id"), ["approve", "done"])
 
-    id = replacement(bo, ["city"], 120, [bracketed])
+    id = proposed(bo, ["city"], 120, replaces: [bracketed])
     succeeds_in(ann, id, ["approve", "done"])
 
     kill()
     start([])
-    expect standings() == [Standing { id, stage: "built" }] and used_bytes() == 120
+    expect standings() == [(id, "built", none)] and used_bytes() == 120
     expect old_indexes(id).map(it => it.columns) == [["[city]"]]
   })
 }
@@ -1695,7 +1664,7 @@ test "saved proposals about columns that aren't bare names can be rejected or ca
     actions = each<List<Str>>(["reject"], ["approve", "cancel"])
     succeeds_in(ann, joined, actions)
     succeeds_in(ann, propose_drop(ann, bracketed).text_at("id"), actions)
-    succeeds_in(ann, replacement(ann, ["city"], 120, [bracketed]), actions)
+    succeeds_in(ann, proposed(ann, ["city"], 120, replaces: [bracketed]), actions)
     expect sizes() == "built 100" and used_bytes() == 100
   })
 }
@@ -1765,12 +1734,12 @@ test "whatever fails, a replacement takes each step for all of its indexes or fo
   action = each("propose", "approve", "reject", "done", "cancel")
   with_board((ann, bo) => {
     olds = [built(ann, ["a"], 30), built(ann, ["b"], 30)]
-    id = if action == "propose" { "" } else { replacement(bo, ["a", "b"], 80, olds) }
+    id = if action == "propose" { "" } else { proposed(bo, ["a", "b"], 80, replaces: olds) }
     if action is "done" | "cancel" { succeeds_in(ann, id, ["approve"]) }
     before = admin().get("/proposals").body
 
     reply = simulate(() => if action == "propose" {
-      propose_replacement(bo, ["a", "b"], 80, olds)
+      propose(bo, ["a", "b"], 80, replaces: olds)
     } else {
       act(ann, id, action)
     })
@@ -1783,8 +1752,7 @@ test "whatever fails, a replacement takes each step for all of its indexes or fo
       after.text_at("items.2.status")
     }
 
-    stages =
-      standings().map(it => "{it.stage}{if olds.has(it.id) { "" } else { " new" }}").join(", ")
+    stages = indexes().map(it => "{it.stage}{if olds.has(it.id) { "" } else { " new" }}").join(", ")
     expect (status[..], stages[..], used_bytes()) is (
       "unsaved" | "rejected" | "canceled",
       "built, built",
@@ -1798,7 +1766,7 @@ test "whatever fails, a replacement takes each step for all of its indexes or fo
 
 test "whatever fails, a real size is saved in its proposal, index and table together, and once" {
   with_board((ann, bo) => {
-    id = after_approval(ann, replacement(bo, ["a", "b"], 60, [built(ann, ["a"], 30)]))
+    id = after_approval(ann, proposed(bo, ["a", "b"], 60, replaces: [built(ann, ["a"], 30)]))
     client = ann.with_header("idempotency-key", "k")
     reply = simulate(() => finish_at(client, id, 45))
 
@@ -1824,7 +1792,7 @@ fn set_up_team(name: Str) -> Customer {
   expect admin().patch("/tables/{table}", `{"budget_bytes":6}`).status() == 200
 
   ids = ["a", "b", "c", "d", "e", "f"].map(
-    column => propose(member, ["{name}_{column}"], 1, table).text_at("id")
+    column => propose(member, ["{name}_{column}"], 1, table: table).text_at("id")
   )
   succeeds_in(owner, ids[0], ["reject"])
   succeeds_in(owner, ids[1], ["approve", "cancel"])
@@ -1833,12 +1801,13 @@ fn set_up_team(name: Str) -> Customer {
   expect propose_drop(owner, ids[2]).status() == 201
 
   // The searches repeat this replacement, so it's canceled to leave its old indexes built.
-  olds = ["g", "h"].map(column => propose(owner, ["{name}_{column}"], 1, table).text_at("id"))
+  olds =
+    ["g", "h"].map(column => propose(owner, ["{name}_{column}"], 1, table: table).text_at("id"))
   for id in olds {
     expect finish_at(owner, after_approval(owner, id), 1).status() == 200
   }
 
-  swap_id = propose_replacement(owner, ["{name}_i"], 3, olds, table).text_at("id")
+  swap_id = propose(owner, ["{name}_i"], 3, replaces: olds, table: table).text_at("id")
   succeeds_in(owner, swap_id, ["approve", "cancel"])
 
   Customer {
@@ -1982,8 +1951,7 @@ fn Model.expect_agreement(self) {
   expect json.decode<List<ShownProposal>>(admin().get("/proposals?limit=200").json_at("items"))
     == @proposals.map(it => @shown(it))
   for table in @tables {
-    listed = admin().get("/tables/{table.name}/indexes").json_at("items")
-    expect json.decode<List<ShownIndex>>(listed) == @indexes(table.name)
+    expect indexes(table.name) == @indexes(table.name)
     expect @used(table.name) <= table.budget_bytes
   }
 }
@@ -2002,11 +1970,8 @@ fn Model.propose(
   take asked: ShownProposal,
   old_ids: List<Text> = [],
 ) {
-  reply = if old_ids.is_empty() {
-    propose(client, asked.columns, asked.size_bytes, asked.table)
-  } else {
-    propose_replacement(client, asked.columns, asked.size_bytes, old_ids, asked.table)
-  }
+  replaces: List<Text>? = if old_ids.is_empty() { none } else { old_ids }
+  reply = propose(client, asked.columns, asked.size_bytes, replaces, asked.table)
 
   for id in old_ids {
     index = @indexes(asked.table).first_where(it => it.id == id) else {
