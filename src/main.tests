@@ -7,38 +7,14 @@ import server/two_worlds
 import server/scenarios {
   Reply, TestClient, anonymous, as_user, count_writes_containing, kill, start, wait,
 }
+import ./scenes/helpers {
+  act, admin, admin_token, after_approval, approve_once, built, developer, finish_at, ids_named,
+  indexes, is_conflict, is_covered_by, is_error, is_over_budget, listed_ids, old_indexes, propose,
+  propose_drop, proposed, register_developer, register_table, set_budget, ShownIndex, ShownOldIndex,
+  sizes, standings, succeeds_in, used_bytes, with_board, with_server, with_token,
+}
 
 with scenarios
-
-const admin_token = "the-administrators-token"
-
-fn with_server(scene: fn()) {
-  scenarios.run(main, settings: ["ADMIN_TOKEN={admin_token}"], scene)
-}
-
-fn with_token(name: Str, token: Str) -> TestClient {
-  as_user(name).with_header("authorization", "Bearer {token}")
-}
-
-fn admin() -> TestClient { with_token("admin", admin_token) }
-
-fn register_developer(client: TestClient, name: Str) -> Reply {
-  client.post("/developers", json.object().put("name", name).finish())
-}
-
-fn developer(name: Str) -> TestClient {
-  with_token(name, register_developer(admin(), name).text_at("token"))
-}
-
-fn is_conflict(reply: Reply, code: Str) -> Bool {
-  reply.status() == 409 and reply.text_at("error") == code
-}
-
-// Whether the reply is just this error, with no other field.
-fn is_error(reply: Reply, status: Int, code: Str, message: Str) -> Bool {
-  reply.status() == status
-    and reply.body == json.object().put("error", code).put("message", message).finish()
-}
 
 // ## Developers
 
@@ -135,20 +111,6 @@ test "developers are listed in pages, by name" {
 
 // ## Tables
 
-fn register_table(client: TestClient, name: Str, owner: Str, budget_bytes: Int) -> Reply {
-  body = json.object().put("name", name).put("owner", owner).put("budget_bytes", budget_bytes)
-  client.post("/tables", body.finish())
-}
-
-// Registers Ann, Bo and the table "people", which Ann owns.
-fn with_board(budget_bytes: Int = 100, scene: fn(TestClient, TestClient)) {
-  with_server(() => {
-    (ann, bo) = (developer("ann"), developer("bo"))
-    expect register_table(admin(), "people", "ann", budget_bytes).status() == 201
-    scene(ann, bo)
-  })
-}
-
 test "a table is registered once, with a real owner and a budget that's in range" {
   with_board((ann, bo) => {
     expect register_table(ann, "orders", "ann", 100).status() == 403
@@ -211,34 +173,6 @@ test "a missing table or proposal is refused in the same words by reads and writ
 }
 
 // ## Proposing an index
-
-fn propose(
-  client: TestClient,
-  columns: List<Text>,
-  size_bytes: Int,
-  replaces: List<Text>? = none,
-  table: Str = "people",
-) -> Reply {
-  var body = json.object().put("columns", columns).put("size_bytes", size_bytes)
-  if replaces is some(ids) { body = body.put("replaces", ids) }
-  client.post("/tables/{table}/indexes", body.finish())
-}
-
-// Makes a proposal that has to be accepted, and returns its id.
-fn proposed(
-  client: TestClient,
-  columns: List<Text>,
-  size_bytes: Int,
-  replaces: List<Text>? = none,
-) -> Text {
-  reply = propose(client, columns, size_bytes, replaces)
-  expect reply.status() == 201
-  reply.text_at("id")
-}
-
-fn is_covered_by(reply: Reply, id: Str) -> Bool {
-  is_conflict(reply, "covered") and reply.text_at("covered_by.id") == id
-}
 
 test "a proposal is saved as it was written, and anyone who is signed in can read it" {
   with_board((ann, bo) => {
@@ -360,16 +294,6 @@ test "of two equal proposals that arrive together, one covers the other" {
 }
 
 // ## Deciding
-
-fn act(client: TestClient, id: Str, action: Str, body: Str = "") -> Reply {
-  client.post("/proposals/{id}/{action}", body)
-}
-
-fn succeeds_in(client: TestClient, id: Str, actions: [Str]) {
-  for action in actions { expect act(client, id, action).status() == 200 }
-}
-
-fn used_bytes() -> Int { admin().get("/tables/people").int_at("used_bytes") }
 
 test "the owner approves a proposal once, and later marks it done" {
   with_board((ann, bo) => {
@@ -538,16 +462,6 @@ test "an approval that signs in while its token's revocation is being saved isn'
 
 // ## Dropping an index
 
-fn propose_drop(client: TestClient, index_id: Str) -> Reply {
-  client.post("/indexes/{index_id}/drop", "")
-}
-
-fn built(owner: TestClient, columns: List<Text>, size_bytes: Int) -> Text {
-  id = proposed(owner, columns, size_bytes)
-  succeeds_in(owner, id, ["approve", "done"])
-  id
-}
-
 test "a drop ends cover when it's approved, and frees space when it's done" {
   with_board((ann, bo) => {
     wide = built(ann, ["surname", "city"], 80)
@@ -612,11 +526,6 @@ test "canceling an approved drop keeps the index, which covers again" {
 }
 
 // ## Finding proposals
-
-fn listed_ids(path: Str) -> List<Text> {
-  reply = admin().get(path)
-  List.filled_by(reply.int_at("items.size"), at => reply.text_at("items.{at}.id"))
-}
 
 test "proposals are listed oldest first, by table and by status" {
   with_board((ann, bo) => {
@@ -856,21 +765,6 @@ test "an index is listed as redundant only while it's simply built" {
 
 // ## Replacing indexes
 
-fn indexes(table: Str = "people") -> List<ShownIndex> {
-  json.decode<List<ShownIndex>>(admin().get("/tables/{table}/indexes").json_at("items"))
-}
-
-// Each index's id, its stage and the proposal that would replace it, oldest first.
-fn standings() -> List<(Text, Text, Text?)> {
-  indexes().map(it => (it.id, it.stage, it.replaced_by))
-}
-
-data ShownOldIndex is Json { id: Text, columns: List<Text>, size_bytes: Int, covered_by_new: Bool }
-
-fn old_indexes(id: Str) -> List<ShownOldIndex> {
-  json.decode<List<ShownOldIndex>>(admin().get("/proposals/{id}").json_at("replaces"))
-}
-
 test "a wider index replaces a narrow one, and needs only its growth" {
   with_board(budget_bytes: 1_000, (ann, bo) => {
     narrow = built(ann, ["surname"], 600)
@@ -1008,11 +902,6 @@ test "a proposal replaces up to 16 different built indexes of its table, and hol
   })
 }
 
-// Which of these ids a refusal's message has.
-fn ids_named(refusal: Reply, ids: [Text]) -> List<Text> {
-  ids.filter(id => refusal.text_at("message").contains(id))
-}
-
 test "a refused replacement gives the id that decided the answer, and no other" {
   with_board(budget_bytes: 1_000, (ann, bo) => {
     (a, b) = (built(ann, ["a"], 100), built(ann, ["b"], 100))
@@ -1114,18 +1003,6 @@ test "of two replacements whose approvals arrive together, only the one that fit
 }
 
 // ## Real sizes
-
-fn after_approval(owner: TestClient, id: Str) -> Text {
-  succeeds_in(owner, id, ["approve"])
-  id
-}
-
-fn finish_at(client: TestClient, id: Str, actual_bytes: Int) -> Reply {
-  act(client, id, "done", json.object().put("actual_bytes", actual_bytes).finish())
-}
-
-// Each index's stage and size, oldest first.
-fn sizes() -> Text { indexes().map(it => "{it.stage} {it.size_bytes}").join(", ") }
 
 test "a real size that's under the estimate is shown, and frees the difference" {
   with_board(budget_bytes: 1_000, (ann, bo) => {
@@ -1256,12 +1133,6 @@ test "a real size that doesn't fit is refused, and can be sent again once there'
   })
 }
 
-fn is_over_budget(reply: Reply, added_bytes: Int, free_bytes: Int) -> Bool {
-  is_conflict(reply, "over_budget")
-    and reply.text_at("message")
-      == "This would add {added_bytes} bytes to the table, which has {free_bytes} free."
-}
-
 test "a real size, an index or a replacement that doesn't fit is told what it would add" {
   with_board(budget_bytes: 1_000, (ann, bo) => {
     (z, a) = (built(ann, ["z"], 300), after_approval(ann, proposed(bo, ["a"], 600)))
@@ -1307,11 +1178,6 @@ test "over_budget gives what the refused step goes on to add, and the room that 
     expect act(ann, id, action, body).status() == 200
     expect is_over_budget(refusal, used_bytes() - before, free_bytes)
   })
-}
-
-fn set_budget(budget_bytes: Int) {
-  body = json.object().put("budget_bytes", budget_bytes).finish()
-  expect admin().patch("/tables/people", body).status() == 200
 }
 
 test "on a full table, a replacement can be built in its old index's space, and no more" {
@@ -1671,10 +1537,6 @@ test "saved proposals about columns that aren't bare names can be rejected or ca
 
 // ## Faults and strangers
 
-fn approve_once(owner: TestClient, id: Str) -> Reply {
-  act(owner.with_header("idempotency-key", "approve-{id}"), id, "approve")
-}
-
 // This runs many times, with a crash, a power loss or a disk fault at each write in turn.
 test "whatever fails, an acknowledged approval is kept and the budget holds" {
   with_board((ann, bo) => {
@@ -1854,15 +1716,6 @@ test "only the administrator can tell that someone else's token was revoked" {
 // model is written from README.md, and works everything out afresh from the list of proposals.
 
 data ShownTable is Json { name: Text, owner: Text, budget_bytes: Int, used_bytes: Int = 0 }
-
-data ShownIndex is Json {
-  id: Text,
-  table: Text,
-  columns: List<Text>,
-  size_bytes: Int,
-  stage: Text,
-  replaced_by: Text? = none,
-}
 
 data ShownDecision is Json { status: Text, by: Text }
 
