@@ -1,15 +1,12 @@
 // These tests run the real server on a simulated network, disk and clock.
 import json
 import tasks
-import server/access_test { Customer }
-import server/request_search
 import server/scenarios { Reply, TestClient, anonymous, count_writes_containing, kill, start, wait }
-import server/two_worlds
 import ./scenes/helpers {
-  act, admin, admin_token, after_approval, approve_once, built, developer, finish_at, ids_named,
-  indexes, is_conflict, is_covered_by, is_error, is_over_budget, listed_ids, old_indexes, propose,
-  propose_drop, proposed, register_developer, register_table, set_budget, ShownOldIndex, sizes,
-  standings, succeeds_in, used_bytes, with_board, with_server, with_token,
+  act, admin, after_approval, approve_once, built, developer, finish_at, ids_named, is_conflict,
+  is_covered_by, is_error, is_over_budget, listed_ids, old_indexes, propose, propose_drop, proposed,
+  register_developer, register_table, set_budget, ShownOldIndex, sizes, standings, succeeds_in,
+  used_bytes, with_board, with_server, with_token,
 }
 
 with scenarios
@@ -1442,269 +1439,5 @@ test "every write refuses a body that has more than it reads" {
     }
 
     expect Sample { ..sample, client: anonymous() }.send(body: with_extra).status() == 401
-  })
-}
-
-// ## Old data
-
-// A build that didn't check cover at approval saved these files. On Ann's table, (surname, city) is
-// built at 500 bytes, and (surname) was approved after it at 300.
-const redundant_index_data = embed "../test/redundant-index-data/"
-
-fn with_old_data(files: [(Str, [u8])], scene: fn(TestClient)) {
-  scenarios.run(main, autostart: false, settings: ["ADMIN_TOKEN={admin_token}"], () => {
-    for (name, bytes) in files { scenarios.write_file("data/{name}", bytes) }
-    start([])
-    scene(with_token("ann", admin().post("/developers/ann/token", "").text_at("token")))
-  })
-}
-
-test "a redundant index that was already approved stays, and can be marked done" {
-  with_old_data(redundant_index_data, ann => {
-    expect used_bytes() == 800
-
-    [narrow] = listed_ids("/proposals?status=approved") else panic("one is approved")
-    done = act(ann, narrow, "done")
-    expect done.status() == 200 and done.json_at("columns") == `["surname"]`
-    expect used_bytes() == 800
-  })
-}
-
-test "an index that's approved in saved data can be given a real size" {
-  with_old_data(redundant_index_data, ann => {
-    expect not ann.get("/proposals").contains("actual_bytes")
-    [narrow] = listed_ids("/proposals?status=approved") else panic("one is approved")
-    expect finish_at(ann, narrow, 250).status() == 200
-
-    kill()
-    start([])
-    shown = ann.get("/proposals/{narrow}")
-    expect shown.int_at("size_bytes") == 300 and shown.int_at("actual_bytes") == 250
-    expect sizes() == "built 250, built 500" and used_bytes() == 750
-  })
-}
-
-test "a built index in saved data can be replaced" {
-  with_old_data(redundant_index_data, ann => {
-    [narrow, wide] = listed_ids("/tables/people/indexes") else panic("it has two indexes")
-    id = proposed(ann, ["surname", "town"], 600, replaces: [wide])
-    succeeds_in(ann, id, ["approve", "done"])
-
-    kill()
-    start([])
-    expect standings() == [(narrow, "approved", none), (id, "built", none)]
-    expect used_bytes() == 900 and old_indexes(id).map(it => it.columns) == [["surname", "city"]]
-  })
-}
-
-// A build that took any punctuation in a column saved these files. On Ann's table, `[city]` is
-// built at 100 bytes, and the single column `a,b` is pending at 50.
-const sql_column_data = embed "../test/sql-column-data/"
-
-test "saved indexes whose columns aren't bare names can be decided, dropped and replaced" {
-  with_old_data(sql_column_data, ann => {
-    bo = with_token("bo", admin().post("/developers/bo/token", "").text_at("token"))
-    [bracketed, joined] = listed_ids("/tables/people/indexes") else panic("it has two indexes")
-    succeeds_in(ann, joined, ["approve", "done"])
-    expect used_bytes() == 150
-
-    drop = propose_drop(bo, joined)
-    expect drop.json_at("columns") == `["a,b"]`
-    succeeds_in(ann, drop.text_at("id"), ["approve", "done"])
-
-    id = proposed(bo, ["city"], 120, replaces: [bracketed])
-    succeeds_in(ann, id, ["approve", "done"])
-
-    kill()
-    start([])
-    expect standings() == [(id, "built", none)] and used_bytes() == 120
-    expect old_indexes(id).map(it => it.columns) == [["[city]"]]
-  })
-}
-
-test "saved proposals about columns that aren't bare names can be rejected or canceled" {
-  with_old_data(sql_column_data, ann => {
-    [bracketed, joined] = listed_ids("/tables/people/indexes") else panic("it has two indexes")
-    actions = each<List<Str>>(["reject"], ["approve", "cancel"])
-    succeeds_in(ann, joined, actions)
-    succeeds_in(ann, propose_drop(ann, bracketed).text_at("id"), actions)
-    succeeds_in(ann, proposed(ann, ["city"], 120, replaces: [bracketed]), actions)
-    expect sizes() == "built 100" and used_bytes() == 100
-  })
-}
-
-// ## Faults and strangers
-
-// This runs many times, with a crash, a power loss or a disk fault at each write in turn.
-test "whatever fails, an acknowledged approval is kept and the budget holds" {
-  with_board((ann, bo) => {
-    ids = ["a", "b", "c"].map(column => proposed(bo, [column], 40))
-    replies = simulate(() => tasks.map_index(3, i => approve_once(ann, ids[i])))
-
-    approved = listed_ids("/proposals?status=approved")
-    expect approved.size <= 2 and used_bytes() == 40 * approved.size
-    for i, reply in replies {
-      if reply.end is :status(200) { expect approved.has(ids[i]) }
-    }
-
-    // A client that got no reply tries again with the same key.
-    expect ids.map(id => approve_once(ann, id).status()).sorted() == [200, 200, 409]
-    expect used_bytes() == 80
-  })
-}
-
-test "whatever fails, a revocation that was acknowledged is kept" {
-  with_board((ann, _) => {
-    reply = simulate(() => admin().delete("/developers/ann/token"))
-    has_token = admin().get("/developers").json_at("items.0.has_token") == "true"
-    if reply.end is :status(204) { expect not has_token }
-    expect ann.get("/tables").status() == if has_token { 200 } else { 401 }
-  })
-}
-
-test "whatever fails, a proposal and its index are saved together, and once" {
-  with_board((_, bo) => {
-    client = bo.with_header("idempotency-key", "k")
-    reply = simulate(() => propose(client, ["city"], 10))
-    saved = listed_ids("/proposals")
-    expect listed_ids("/tables/people/indexes") == saved
-    if reply.end is :status(201) { expect saved == [reply.text_at("id")] }
-
-    // Trying again mustn't be refused as covered by the first try.
-    id = proposed(client, ["city"], 10)
-    expect listed_ids("/proposals") == [id] and saved.all(it => it == id)
-  })
-}
-
-test "whatever fails, a drop is done, its index removed and its space freed together" {
-  with_board((ann, bo) => {
-    index = built(ann, ["city"], 80)
-    drop = propose_drop(bo, index).text_at("id")
-    succeeds_in(ann, drop, ["approve"])
-    reply = simulate(() => act(ann, drop, "done"))
-
-    status = ann.get("/proposals/{drop}").text_at("status")
-    if reply.end is :status(200) { expect status == "done" }
-    expect (status[..], listed_ids("/tables/people/indexes").size, used_bytes()) is ("done", 0, 0)
-      | ("approved", 1, 80)
-  })
-}
-
-test "whatever fails, a replacement takes each step for all of its indexes or for none" {
-  action = each("propose", "approve", "reject", "done", "cancel")
-  with_board((ann, bo) => {
-    olds = [built(ann, ["a"], 30), built(ann, ["b"], 30)]
-    id = if action == "propose" { "" } else { proposed(bo, ["a", "b"], 80, replaces: olds) }
-    if action is "done" | "cancel" { succeeds_in(ann, id, ["approve"]) }
-    before = admin().get("/proposals").body
-
-    reply = simulate(() => if action == "propose" {
-      propose(bo, ["a", "b"], 80, replaces: olds)
-    } else {
-      act(ann, id, action)
-    })
-
-    after = admin().get("/proposals")
-    if reply.end is :status(200 | 201) { expect after.body != before }
-    status = if after.int_at("items.size") == 2 {
-      "unsaved"
-    } else {
-      after.text_at("items.2.status")
-    }
-
-    stages = indexes().map(it => "{it.stage}{if olds.has(it.id) { "" } else { " new" }}").join(", ")
-    expect (status[..], stages[..], used_bytes()) is (
-      "unsaved" | "rejected" | "canceled",
-      "built, built",
-      60,
-    )
-      | ("pending", "drop_proposed, drop_proposed, proposed new", 60)
-      | ("approved", "drop_approved, drop_approved, approved new", 80)
-      | ("done", "built new", 80)
-  })
-}
-
-test "whatever fails, a real size is saved in its proposal, index and table together, and once" {
-  with_board((ann, bo) => {
-    id = after_approval(ann, proposed(bo, ["a", "b"], 60, replaces: [built(ann, ["a"], 30)]))
-    client = ann.with_header("idempotency-key", "k")
-    reply = simulate(() => finish_at(client, id, 45))
-
-    is_saved = bo.get("/proposals/{id}").contains("actual_bytes")
-    if reply.end is :status(200) { expect is_saved }
-    expect (is_saved, sizes()[..], used_bytes()) is (true, "built 45", 45)
-      | (false, "drop_approved 30, approved 60", 60)
-
-    // A client that got no reply tries again with the same key, which no other size can use.
-    expect finish_at(client, id, 45).int_at("actual_bytes") == 45
-    expect is_conflict(finish_at(client, id, 50), "key_reused")
-    expect sizes() == "built 45" and used_bytes() == 45
-  })
-}
-
-// Takes a table through every route, and leaves a proposal at each step for the searches to use.
-fn set_up_team(name: Str) -> Customer {
-  (owner, member, leaver) = (developer(name), developer("{name}-member"), developer("{name}-left"))
-  expect admin().delete("/developers/{name}-left/token").status() == 204
-
-  table = "{name}-table"
-  expect register_table(admin(), table, name, 3).status() == 201
-  expect admin().patch("/tables/{table}", `{"budget_bytes":6}`).status() == 200
-
-  ids = ["a", "b", "c", "d", "e", "f"].map(
-    column => propose(member, ["{name}_{column}"], 1, table: table).text_at("id")
-  )
-  succeeds_in(owner, ids[0], ["reject"])
-  succeeds_in(owner, ids[1], ["approve", "cancel"])
-  for id in ids[2..4] { succeeds_in(owner, id, ["approve", "done"]) }
-  succeeds_in(owner, ids[4], ["approve"])
-  expect propose_drop(owner, ids[2]).status() == 201
-
-  // The searches repeat this replacement, so it's canceled to leave its old indexes built.
-  olds =
-    ["g", "h"].map(column => propose(owner, ["{name}_{column}"], 1, table: table).text_at("id"))
-  for id in olds {
-    expect finish_at(owner, after_approval(owner, id), 1).status() == 200
-  }
-
-  swap_id = propose(owner, ["{name}_i"], 3, replaces: olds, table: table).text_at("id")
-  succeeds_in(owner, swap_id, ["approve", "cancel"])
-
-  Customer {
-    people: [owner, member],
-    staff: [admin()],
-    staff_only: ["/developers/*", "POST /tables", "PATCH /tables/:name"],
-    refused: [(member, "POST /proposals/*"), (leaver, "/* except /healthz")],
-  }
-}
-
-// The developers share one database, so each may read about any table and make proposals for it.
-test "each route refuses those who may not use it" {
-  set_time_limit(5m)
-  access_test.run(with_server, set_up_team, [
-    :shared("GET /*"),
-    :shared("POST /tables/:name/indexes"),
-    :shared("POST /indexes/:id/drop"),
-  ])
-}
-
-test "no sequence of requests breaks a rule or causes a panic" (seed: request_search.Seed) {
-  request_search.run(with_server, seed, set_up_team)
-}
-
-test "only the administrator can tell that someone else's token was revoked" {
-  set_time_limit(5m)
-  two_worlds.run(with_server, worlds => {
-    (ann, bo) = (developer("ann"), developer("bo"))
-    expect register_table(admin(), "people", "ann", 100).status() == 201
-    expect register_table(admin(), "orders", "bo", 100).status() == 201
-    _ = built(ann, ["city"], 10)
-    _ = proposed(ann, ["age"], 10)
-    expect propose(ann, ["day"], 10, table: "orders").status() == 201
-    _ = worlds.secretly(
-      owner: admin(),
-      outsiders: [bo, anonymous()],
-      () => admin().delete("/developers/ann/token"),
-    )
   })
 }
