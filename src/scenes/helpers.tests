@@ -146,6 +146,10 @@ pub fn old_indexes(id: Str) -> List<ShownOldIndex> {
   json.decode<List<ShownOldIndex>>(admin().get("/proposals/{id}").json_at("replaces"))
 }
 
+pub fn makes_redundant(reply: Reply) -> List<Text> {
+  json.decode<List<Text>>(reply.json_at("makes_redundant"))
+}
+
 // ## Recognizing refusals
 
 // Whether the reply is just this error, with no other field.
