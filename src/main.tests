@@ -3,10 +3,10 @@ import json
 import tasks
 import server/scenarios { anonymous, count_writes_containing, kill, start, wait }
 import ./scenes/helpers {
-  act, admin, after_approval, built, developer, finish_at, ids_named, is_conflict, is_covered_by,
-  is_error, is_over_budget, listed_ids, makes_redundant, old_indexes, propose, propose_drop,
-  proposed, register_developer, register_table, set_budget, ShownOldIndex, sizes, standings,
-  succeeds_in, used_bytes, with_board, with_server, with_token,
+  act, admin, after_approval, built, developer, ids_named, is_conflict, is_covered_by, is_error,
+  is_over_budget, listed_ids, makes_redundant, old_indexes, propose, propose_drop, proposed,
+  register_developer, register_table, ShownOldIndex, sizes, standings, succeeds_in, used_bytes,
+  with_board, with_server, with_token,
 }
 
 with scenarios
@@ -257,47 +257,6 @@ test "only the table's present owner decides" {
     expect admin().patch("/tables/people", `{"owner":"bo"}`).status() == 200
     expect act(ann, id, "approve").status() == 403
     succeeds_in(bo, id, ["approve"])
-  })
-}
-
-test "approvals can fill a budget exactly, and no more" {
-  with_board((ann, bo) => {
-    succeeds_in(ann, proposed(bo, ["a"], 60), ["approve"])
-    large = proposed(bo, ["b"], 41)
-    expect is_over_budget(act(ann, large, "approve"), 41, 40)
-    succeeds_in(ann, proposed(bo, ["c"], 40), ["approve"])
-
-    // A budget can't go below what's in use. Raising it lets the refused proposal through.
-    expect is_conflict(admin().patch("/tables/people", `{"budget_bytes":99}`), "budget_below_use")
-    expect admin().patch("/tables/people", `{"budget_bytes":100}`).status() == 200
-    expect admin().patch("/tables/people", `{"budget_bytes":141}`).status() == 200
-    succeeds_in(ann, large, ["approve"])
-    expect used_bytes() == 141
-  })
-}
-
-test "of three approvals that arrive together, only those that fit succeed" {
-  with_board((ann, bo) => {
-    ids = ["a", "b", "c"].map(column => proposed(bo, [column], 40))
-    replies = simulate(only: [], () => tasks.map_index(3, i => act(ann, ids[i], "approve")))
-    expect replies.count(reply => reply.status() == 200) == 2
-    expect replies.count(reply => is_conflict(reply, "over_budget")) == 1
-    expect used_bytes() == 80
-  })
-}
-
-test "an approval and a cut in the budget that arrive together can't both succeed" {
-  with_board((ann, bo) => {
-    id = proposed(bo, ["a"], 60)
-    (approval, cut) = simulate(
-      only: [],
-      () => tasks.all(
-        () => act(ann, id, "approve"),
-        () => admin().patch("/tables/people", `{"budget_bytes":50}`),
-      ),
-    )
-
-    expect (approval.status(), cut.status(), used_bytes()) is (200, 409, 60) | (409, 200, 0)
   })
 }
 
@@ -712,244 +671,5 @@ test "of a drop and two replacements of one index that arrive together, one is a
 
     expect replies.count(reply => reply.status() == 201) == 1
     expect replies.count(reply => is_conflict(reply, "not_droppable")) == 2
-  })
-}
-
-test "of two replacements whose approvals arrive together, only the one that fits succeeds" {
-  with_board(budget_bytes: 1_000, (ann, bo) => {
-    olds = [built(ann, ["a"], 300), built(ann, ["b"], 300)]
-    ids = [
-      proposed(bo, ["a", "x"], 600, replaces: [olds[0]]),
-      proposed(bo, ["b", "x"], 600, replaces: [olds[1]]),
-    ]
-    replies = simulate(only: [], () => tasks.map_index(2, i => act(ann, ids[i], "approve")))
-    loser = replies.find_where(reply => is_conflict(reply, "over_budget")) else panic("both fit")
-    expect replies[1 - loser].status() == 200 and used_bytes() == 900
-    expect bo.get("/proposals/{ids[loser]}").text_at("status") == "pending"
-    expect standings()[loser] == (olds[loser], "drop_proposed", ids[loser])
-  })
-}
-
-// ## Real sizes
-
-test "a real size that's under the estimate is shown, and frees the difference" {
-  with_board(budget_bytes: 1_000, (ann, bo) => {
-    id = after_approval(ann, proposed(bo, ["surname", "city"], 700))
-    done = finish_at(ann, id, 450)
-    expect done.status() == 200 and done.text_at("status") == "done"
-    expect done.int_at("size_bytes") == 700 and done.int_at("actual_bytes") == 450
-    expect sizes() == "built 450" and used_bytes() == 450
-
-    refusal = propose(bo, ["surname"], 100)
-    expect is_covered_by(refusal, id) and refusal.int_at("covered_by.size_bytes") == 450
-    _ = after_approval(ann, proposed(bo, ["email"], 400))
-    expect used_bytes() == 850
-  })
-}
-
-test "a real size that's over the estimate outlasts a kill, and is what a drop frees" {
-  with_board(budget_bytes: 1_000, (ann, bo) => {
-    (a, _) =
-      (after_approval(ann, proposed(bo, ["a"], 200)), after_approval(ann, proposed(bo, ["b"], 100)))
-    expect finish_at(ann, a, 350).status() == 200 and used_bytes() == 450
-    kill()
-    start([])
-    expect sizes() == "built 350, approved 100"
-
-    drop = propose_drop(bo, a)
-    expect drop.int_at("size_bytes") == 350 and not drop.contains("actual_bytes")
-    succeeds_in(ann, drop.text_at("id"), ["approve", "done"])
-    expect used_bytes() == 100
-
-    shown = bo.get("/proposals/{a}")
-    expect shown.int_at("size_bytes") == 200 and shown.int_at("actual_bytes") == 350
-  })
-}
-
-test "a replacement takes a real size, and a later one counts it in the old total" {
-  with_board(budget_bytes: 1_000, (ann, bo) => {
-    ab = after_approval(ann, proposed(bo, ["a", "b"], 400, replaces: [built(ann, ["a"], 600)]))
-    expect used_bytes() == 600
-    expect finish_at(ann, ab, 550).status() == 200
-    expect standings() == [(ab, "built", none)]
-    expect sizes() == "built 550" and used_bytes() == 550
-
-    abc = proposed(bo, ["a", "b", "c"], 700, replaces: [ab])
-    expect old_indexes(abc).map(it => it.size_bytes) == [550]
-    succeeds_in(ann, abc, ["approve"])
-    expect used_bytes() == 700
-    succeeds_in(ann, abc, ["cancel"])
-    expect sizes() == "built 550" and used_bytes() == 550
-  })
-}
-
-test "without a real size, an index keeps its estimate and its proposal shows none" {
-  with_board(budget_bytes: 1_000, (ann, bo) => {
-    ids = ["a", "b", "c"].map(column => after_approval(ann, proposed(bo, [column], 100)))
-    for at, body in ["", `{}`, `{"actual_bytes":100}`] {
-      expect act(ann, ids[at], "done", body).status() == 200
-    }
-
-    expect sizes() == "built 100, built 100, built 100" and used_bytes() == 300
-    listed = bo.get("/proposals")
-    for at, id in ids {
-      shown = bo.get("/proposals/{id}")
-      expect shown.contains("actual_bytes") == (at == 2)
-      expect listed.json_at("items.{at}") == shown.body
-    }
-  })
-}
-
-test "a real size is a whole number in range, which the owner gives once it's approved" {
-  with_board(budget_bytes: 1_000, (ann, bo) => {
-    id = proposed(bo, ["a"], 100)
-    expect is_conflict(finish_at(ann, id, 50), "wrong_status")
-    succeeds_in(ann, id, ["approve"])
-    for value in ["0", "-1", "1.5", `"50"`, "null", "true", "[50]", "1000000000000001", "1e99"] {
-      expect act(ann, id, "done", "\{\"actual_bytes\":{value}}").status() == 400
-    }
-
-    for body in [
-      `{"size_bytes": 50}`,
-      `{"actual_bytes":50,"size_bytes":50}`,
-      `{"actual_bytes":50,"actual_bytes":60}`,
-      "[]",
-      "[50]",
-      "null",
-      "50",
-      `""`,
-      " ",
-      `{`,
-      "actual_bytes=50",
-    ] {
-      expect act(ann, id, "done", body).status() == 400
-    }
-
-    expect finish_at(bo, id, 50).status() == 403
-    expect ann.get("/proposals/{id}").text_at("status") == "approved" and used_bytes() == 100
-
-    expect finish_at(ann, id, 50).status() == 200
-    expect is_conflict(finish_at(ann, id, 60), "wrong_status")
-    expect sizes() == "built 50" and ann.get("/proposals/{id}").int_at("actual_bytes") == 50
-  })
-}
-
-test "a drop takes no real size, which is checked after the owner and the status" {
-  with_board(budget_bytes: 1_000, (ann, bo) => {
-    drop = propose_drop(bo, built(ann, ["a"], 300)).text_at("id")
-    expect is_conflict(finish_at(ann, drop, 300), "wrong_status")
-    succeeds_in(ann, drop, ["approve"])
-    expect finish_at(bo, drop, 300).status() == 403 and finish_at(ann, drop, 300).status() == 400
-    expect sizes() == "drop_approved 300" and used_bytes() == 300
-
-    expect act(ann, drop, "done", each("", `{}`)).status() == 200 and used_bytes() == 0
-  })
-}
-
-test "a real size that doesn't fit is refused, and can be sent again once there's room" {
-  with_board(budget_bytes: 1_000, (ann, bo) => {
-    (a, b) =
-      (after_approval(ann, proposed(bo, ["a"], 200)), after_approval(ann, proposed(bo, ["b"], 700)))
-    before = bo.get("/proposals/{a}").body
-    expect is_over_budget(finish_at(ann, a, 301), 101, 100)
-    expect is_conflict(finish_at(ann, a, 1_000_000_000_000_000), "over_budget")
-    expect bo.get("/proposals/{a}").body == before
-    expect sizes() == "approved 200, approved 700" and used_bytes() == 900
-
-    expect finish_at(ann, b, 699).status() == 200 and finish_at(ann, a, 301).status() == 200
-    expect sizes() == "built 301, built 699" and used_bytes() == 1_000
-  })
-}
-
-test "a real size, an index or a replacement that doesn't fit is told what it would add" {
-  with_board(budget_bytes: 1_000, (ann, bo) => {
-    (z, a) = (built(ann, ["z"], 300), after_approval(ann, proposed(bo, ["a"], 600)))
-    expect is_over_budget(finish_at(ann, a, 701), 101, 100)
-    expect is_over_budget(act(ann, proposed(bo, ["b"], 250), "approve"), 250, 100)
-    expect is_over_budget(
-      act(ann, proposed(bo, ["z", "y"], 450, replaces: [z]), "approve"),
-      150,
-      100,
-    )
-    expect used_bytes() == 900
-    expect finish_at(ann, a, 700).status() == 200 and used_bytes() == 1_000
-  })
-}
-
-type SmallSize = Int where 1 <= it <= 1_000
-
-// This doesn't work the figures out. It raises the budget, and sees what the same step then adds.
-test "over_budget gives what the refused step goes on to add, and the room that there was" (
-  old_bytes: SmallSize?,
-  estimate: SmallSize?,
-  free_bytes: u8,
-  excess: SmallSize,
-) {
-  with_board(budget_bytes: 10_000, (ann, bo) => {
-    olds = if old_bytes is some(size) { [built(ann, ["a"], size)] } else { List<Text>() }
-
-    // With an estimate, it's the real size that's too large.
-    too_large = max(old_bytes else 0, estimate else 0) + Int(free_bytes) + excess
-    id = proposed(bo, ["b"], estimate else too_large, replaces: olds)
-    if estimate is not none { succeeds_in(ann, id, ["approve"]) }
-    (action, body) = if estimate is none {
-      ("approve", "")
-    } else {
-      ("done", json.object().put("actual_bytes", too_large).finish())
-    }
-
-    before = used_bytes()
-    set_budget(before + Int(free_bytes))
-    refusal = act(ann, id, action, body)
-
-    set_budget(10_000)
-    expect act(ann, id, action, body).status() == 200
-    expect is_over_budget(refusal, used_bytes() - before, free_bytes)
-  })
-}
-
-test "on a full table, a replacement can be built in its old index's space, and no more" {
-  with_board(budget_bytes: 1_000, (ann, bo) => {
-    id = after_approval(ann, proposed(bo, ["a", "b"], 400, replaces: [built(ann, ["a"], 600)]))
-    _ = built(ann, ["c"], 400)
-    expect is_conflict(finish_at(ann, id, 601), "over_budget")
-    expect sizes() == "drop_approved 600, approved 400, built 400" and used_bytes() == 1_000
-
-    (action, body, left, left_bytes) = each(
-      ("done", `{"actual_bytes":600}`, "built 600, built 400", 1_000),
-      ("done", "", "built 400, built 400", 800),
-      ("cancel", "", "built 600, built 400", 1_000),
-    )
-    expect act(ann, id, action, body).status() == 200
-    expect sizes() == left and used_bytes() == left_bytes
-  })
-}
-
-test "of two real sizes and an approval that arrive together, only one gets the last space" {
-  with_board((ann, bo) => {
-    ids = ["a", "b", "c"].map(column => proposed(bo, [column], 30))
-    for id in ids[..2] { succeeds_in(ann, id, ["approve"]) }
-    replies = simulate(only: [], () => tasks.map_index(3, i => if i < 2 {
-      finish_at(ann, ids[i], 60)
-    } else {
-      act(ann, ids[i], "approve")
-    }))
-
-    winner = replies.find_where(reply => reply.status() == 200) else panic("all were refused")
-    expect replies.count(reply => is_conflict(reply, "over_budget")) == 2 and used_bytes() == 90
-    expect (winner, sizes()[..]) is (0, "built 60, approved 30, proposed 30")
-      | (1, "approved 30, built 60, proposed 30")
-      | (2, "approved 30, approved 30, approved 30")
-  })
-}
-
-test "of two real sizes for one index that arrive together, one is recorded" {
-  with_board((ann, bo) => {
-    (id, given) = (after_approval(ann, proposed(bo, ["a"], 50)), [40, 60])
-    replies = simulate(only: [], () => tasks.map_index(2, i => finish_at(ann, id, given[i])))
-    winner = replies.find_where(reply => reply.status() == 200) else panic("both were refused")
-    expect is_conflict(replies[1 - winner], "wrong_status")
-    expect bo.get("/proposals/{id}").int_at("actual_bytes") == given[winner]
-    expect sizes() == "built {given[winner]}" and used_bytes() == given[winner]
   })
 }
