@@ -345,6 +345,9 @@ pub fn propose_drop(edit state: State, edit tx: Tx, index_id: Str) -> Text {
 
 // ## Deciding
 
+// The claims use this in place of `Kind.builds_index`, so that they'd catch a slip in that column.
+spec fn asks_for_new_index(ask: Ask) -> Bool { ask.kind is :create | :replace }
+
 // How an action changes the space that a table uses. A drop frees nothing until it's done, and nor
 // does a replacement. A real size takes the place of all that was held for the proposal.
 spec fn change_in_space(ask: Ask, action: Action, actual_bytes: IndexSize?) -> Int {
@@ -386,7 +389,7 @@ pub fn decide(edit state: State, tx: Tx, id: Str, action: Action, actual_bytes: 
       and table.owner == tx.user_id
       and was.status == (if action is :approve | :reject { Status.pending } else { :approved })
       and not approves_covered(old state, was.ask, action)
-      and (actual_bytes is none or was.ask.kind is not :drop)
+      and (actual_bytes is none or asks_for_new_index(was.ask))
       and table.used_bytes + change_in_space(was.ask, action, actual_bytes) <= table.budget_bytes)
 
   // An owner is told of cover just when there is some, whether or not the index would fit.
@@ -420,7 +423,7 @@ pub fn decide(edit state: State, tx: Tx, id: Str, action: Action, actual_bytes: 
   claim if (old state).proposals.row(id) is some(Proposal { ask, status: :approved, .. })
       and (old state).tables.row(ask.table)?.owner == tx.user_id
       and action is :finish | :cancel
-      and (if actual_bytes is some(size) { ask.kind is not :drop and size <= ask.size_bytes }) {
+      and (if actual_bytes is some(size) { asks_for_new_index(ask) and size <= ask.size_bytes }) {
     succeeds
   }
 
@@ -428,7 +431,7 @@ pub fn decide(edit state: State, tx: Tx, id: Str, action: Action, actual_bytes: 
   claim if succeeds
       and action is :finish
       and (old state).proposals.row(id) is some(Proposal { ask, .. })
-      and ask.kind is not :drop {
+      and asks_for_new_index(ask) {
     state.indexes.row(ask.index_id)?.size_bytes == (actual_bytes else ask.size_bytes)
   }
 
@@ -485,12 +488,14 @@ pub fn decide(edit state: State, tx: Tx, id: Str, action: Action, actual_bytes: 
   var table = state.tables.get(proposal.ask.table) else damaged("a table is never removed")
   if table.owner != tx.user_id { fail Refusal.not_the_owner }
   if proposal.status != action.needs { fail Refusal.wrong_status(proposal.status) }
-  if actual_bytes is not none and proposal.ask.kind is :drop { fail Refusal.drop_has_no_size }
+  if actual_bytes is not none and not proposal.ask.kind.builds_index {
+    fail Refusal.drop_has_no_size
+  }
 
   if not state.agrees_with(proposal) { damaged("an open proposal agrees with its indexes") }
 
   ask = proposal.ask
-  if ask.kind is not :drop
+  if ask.kind.builds_index
       and action is :approve
       and find_cover(state, ask.table, ask.columns, other_than: ask.index_ids()) is some(other) {
     fail Refusal.covered(other)

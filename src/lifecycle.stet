@@ -1,7 +1,12 @@
 // How a proposal moves along, and what that does to its index.
 
 // A replacement creates one index and drops others.
-pub type Kind = create | drop | replace
+pub table Kind | builds_index: Bool {
+  create       | true
+  drop         | false
+  replace      | true
+}
+
 pub type Status = pending | approved | rejected | canceled | done
 
 // What an owner can do to a proposal, with the status that it needs and the one that it leaves.

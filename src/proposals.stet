@@ -84,8 +84,8 @@ pub fn proposal_view(state: State, id: Str) -> ProposalView {
     state.proposals.get(id) else fail error.not_found("There is no such proposal.")
 
   // It may have become covered since it was proposed, and then it can't be approved.
-  is_new_index = ask.kind is not :drop and status is :pending
-  cover = if is_new_index {
+  is_pending_new_index = ask.kind.builds_index and status is :pending
+  cover = if is_pending_new_index {
     board.find_cover(state, ask.table, ask.columns, other_than: ask.index_ids())
   } else {
     none
@@ -105,7 +105,7 @@ pub fn proposal_view(state: State, id: Str) -> ProposalView {
     status,
     decisions: decisions.map(it => DecisionView { status: it.status, by: it.by, at: it.at }),
     covered_by: cover.map(other => index_view(state, other)),
-    makes_redundant: if is_new_index {
+    makes_redundant: if is_pending_new_index {
       board.find_redundant(state, ask.table, ask.columns)
     } else {
       none

@@ -100,6 +100,7 @@ pub fn Ask.replaced_bytes(self) -> Int { @replaces.sum(it => it.size_bytes) }
 // Who gave a proposal a status, and when.
 pub data Decision { status: Status, by: Text, at: Moment }
 
+// A real size is recorded only when a proposal is done, and never for a drop.
 pub data Proposal {
   ask: Ask,
   status: Status = :pending,
@@ -145,7 +146,7 @@ pub ProposalKeys is store.Indexes<Text, Proposal> {
     @table_and_status.add((proposal.ask.table, wildcard))
     @table_and_status.add((wildcard, proposal.status.name))
     @table_and_status.add((wildcard, wildcard))
-    if proposal.ask.kind is not :drop and proposal.status is :pending {
+    if proposal.ask.kind.builds_index and proposal.status is :pending {
       @pending_indexes.add((proposal.ask.table, proposal.ask.proposer))
     }
   }
