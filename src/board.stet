@@ -521,14 +521,16 @@ pub fn decide(edit state: State, tx: Tx, id: Str, action: Action, actual_bytes: 
   state.proposals.put(id, decided)
 }
 
-// The space that a table holds for all of a proposal's indexes.
+// The space that a table holds for the indexes that a proposal would remove and build. An approved
+// replacement holds room for one side or the other, and never for both together.
 fn space_held(proposal: Proposal) -> Int {
-  old_bytes = if proposal.status is :done { 0 } else { proposal.ask.replaced_bytes() }
-  index = proposal.expected_index() else return old_bytes
-  if index.stage.takes_space {
-    old_bytes + index.size_bytes - index.reused_bytes
-  } else {
-    old_bytes
+  ask = proposal.ask
+  old_bytes = if ask.kind.builds_index { ask.replaced_bytes() } else { ask.size_bytes }
+  new_bytes: Int = if ask.kind.builds_index { ask.size_bytes } else { 0 }
+  match proposal.status {
+    :pending | :rejected | :canceled => old_bytes
+    :approved => max(old_bytes, new_bytes)
+    :done => proposal.actual_bytes else new_bytes
   }
 }
 

@@ -52,7 +52,8 @@ pub data Index {
   size_bytes: IndexSize,
   stage: Stage,
   replaced_by: Text? = none,  // the open proposal that would replace it
-  // While a replacement is approved, this much of its new index is in the old ones' space.
+  // While a replacement is approved, this much of its new index is in the old ones' space. It lets
+  // the stored rules check `used_bytes` from the indexes alone, without board's `space_held`.
   reused_bytes: ByteCount = 0,
 }
   where replaced_by is none or stage is :drop_proposed | :drop_approved,
