@@ -93,6 +93,8 @@ pub fn find_redundant(state: State, table: Str, columns: Columns) -> List<Text> 
 
 // ## Proposing
 
+// The claims on quotas write out NOTES.md's numbers. If they used the code's constants, a slip in
+// one of those would change the claim too, and it would still be proved.
 spec fn is_full(state: State, table: Str) -> Bool {
   state.indexes.rows_with(it => it.table, table).size() >= 1_000
 }
@@ -378,11 +380,39 @@ spec fn approves_covered(state: State, ask: Ask, action: Action) -> Bool {
   }
 }
 
-// `actual_bytes` is the real size of a new index that's being marked done.
+// Whether the action was taken for a replacement's new index and for every old one. So a table is
+// never left with both sides built, or with neither.
+spec fn moves_both_sides(before: State, after: State, ask: Ask, action: Action) -> Bool {
+  every replaced in ask.replaces {
+    before.indexes.row(replaced.id) is some(was) and match action {
+      :approve => after.indexes.row(replaced.id) == Index { ..was, stage: :drop_approved }
+        and after.indexes.row(ask.index_id)?.stage == Stage.approved
+      :finish => after.indexes.row(replaced.id) is none
+        and after.indexes.row(ask.index_id)?.stage == Stage.built
+      :reject | :cancel => after.indexes.row(ask.index_id) is none
+        and after.indexes.row(replaced.id) == Index { ..was, stage: :built, replaced_by: none }
+    }
+  }
+}
+
+// Whether a change touched only this proposal, its indexes and its table.
+spec fn leaves_other_rows(before: State, after: State, id: Str, ask: Ask) -> Bool {
+  after.proposals.differs_only_at(before.proposals, id)
+    and leaves_other_indexes(before, after, ask)
+    and after.tables.differs_only_at(before.tables, ask.table)
+    and identical(after.developers, before.developers)
+}
+
+// Takes an owner's action on a proposal. `actual_bytes` is the real size of a new index that's
+// being marked done.
 pub fn decide(edit state: State, tx: Tx, id: Str, action: Action, actual_bytes: IndexSize? = none) {
   require actual_bytes is none or action is :finish
 
-  // The stored rules would all hold if every decision were refused, so this says when one isn't.
+  // ### When it's refused
+
+  // It succeeds just when the caller owns the table, the status suits the action, no covered index
+  // would be approved, any real size is for a new index, and the result fits in the budget. The
+  // stored rules can't say this, since they'd all hold if every decision were refused.
   claim succeeds
     == ((old state).proposals.row(id) is some(was)
       and (old state).tables.row(was.ask.table) is some(table)
@@ -392,32 +422,6 @@ pub fn decide(edit state: State, tx: Tx, id: Str, action: Action, actual_bytes: 
       and (actual_bytes is none or asks_for_new_index(was.ask))
       and table.used_bytes + change_in_space(was.ask, action, actual_bytes) <= table.budget_bytes)
 
-  // An owner is told of cover just when there is some, whether or not the index would fit.
-  claim (fails Refusal.covered(_))
-    == ((old state).proposals.row(id) is some(was)
-      and (old state).tables.row(was.ask.table)?.owner == tx.user_id
-      and was.status is :pending
-      and approves_covered(old state, was.ask, action))
-
-  claim if fails Refusal.covered(other) {
-    (old state).proposals.row(id) is some(Proposal { ask, .. })
-      and not concerns(ask, other)
-      and is_covered_by(old state, other, ask.table, ask.columns)
-      and is_oldest_cover(old state, other, ask.table, ask.columns, ask.index_ids())
-  }
-
-  claim if succeeds and (old state).proposals.row(id) is some(was) {
-    (old state).tables.row(was.ask.table) is some(before)
-      and state.tables.row(was.ask.table) is some(after)
-      and after.used_bytes == before.used_bytes + change_in_space(was.ask, action, actual_bytes)
-      and after == Table { ..before, used_bytes: after.used_bytes }
-  }
-
-  claim if succeeds and (old state).proposals.row(id) is some(was) {
-    covers_after(was.ask, action)
-      == (state.indexes.row(was.ask.index_id) is some(index) and index.stage is not :drop_approved)
-  }
-
   // Nothing that has happened since its approval keeps an owner from closing a proposal, unless
   // they say that its index is larger than was approved.
   claim if (old state).proposals.row(id) is some(Proposal { ask, status: :approved, .. })
@@ -426,6 +430,37 @@ pub fn decide(edit state: State, tx: Tx, id: Str, action: Action, actual_bytes: 
       and (if actual_bytes is some(size) { asks_for_new_index(ask) and size <= ask.size_bytes }) {
     succeeds
   }
+
+  // An owner is told of cover just when there is some, whether or not the index would fit.
+  claim (fails Refusal.covered(_))
+    == ((old state).proposals.row(id) is some(was)
+      and (old state).tables.row(was.ask.table)?.owner == tx.user_id
+      and was.status is :pending
+      and approves_covered(old state, was.ask, action))
+
+  // A refusal for cover names the oldest covering index, apart from the proposal's own.
+  claim if fails Refusal.covered(other) {
+    (old state).proposals.row(id) is some(Proposal { ask, .. })
+      and not concerns(ask, other)
+      and is_covered_by(old state, other, ask.table, ask.columns)
+      and is_oldest_cover(old state, other, ask.table, ask.columns, ask.index_ids())
+  }
+
+  // A refusal changes nothing.
+  claim if fails { identical(state, old state) }
+
+  // ### Space
+
+  // The table's `used_bytes` moves by `change_in_space`, and its owner and budget stay the same.
+  claim if succeeds and (old state).proposals.row(id) is some(was) {
+    (old state).tables.row(was.ask.table) is some(before)
+      and state.tables.row(was.ask.table) is some(after)
+      and after.used_bytes == before.used_bytes + change_in_space(was.ask, action, actual_bytes)
+      and after == Table { ..before, used_bytes: after.used_bytes }
+  }
+
+  // Every table's `used_bytes` moves by as much as the space of its indexes.
+  claim keeps_totals(old state, state)
 
   // An index is built at the size that its owner gave, or else at its estimate.
   claim if succeeds
@@ -445,21 +480,10 @@ pub fn decide(edit state: State, tx: Tx, id: Str, action: Action, actual_bytes: 
       and state.tables.row(gone.table)?.used_bytes == before.used_bytes - gone.size_bytes
   }
 
-  // A replacement never leaves a table with neither its new index nor its old ones, or with both.
-  claim if succeeds and (old state).proposals.row(id) is some(Proposal { ask, .. }) {
-    every replaced in ask.replaces {
-      (old state).indexes.row(replaced.id) is some(was) and match action {
-        :approve => state.indexes.row(replaced.id) == Index { ..was, stage: :drop_approved }
-          and state.indexes.row(ask.index_id)?.stage == Stage.approved
-        :finish => state.indexes.row(replaced.id) is none
-          and state.indexes.row(ask.index_id)?.stage == Stage.built
-        :reject | :cancel => state.indexes.row(ask.index_id) is none
-          and state.indexes.row(replaced.id) == Index { ..was, stage: :built, replaced_by: none }
-      }
-    }
-  }
+  // ### The proposal and its indexes
 
-  // It gives the status that was asked for, adds that to the record, and changes nothing else.
+  // The proposal gets the action's status and any real size, records the decision, and still asks
+  // for the same thing. Its indexes agree with it both before and after.
   claim if succeeds and (old state).proposals.row(id) is some(was) {
     state.proposals.row(id) is some(now)
       and (now.ask == was.ask and now.actual_bytes == actual_bytes)
@@ -470,19 +494,31 @@ pub fn decide(edit state: State, tx: Tx, id: Str, action: Action, actual_bytes: 
         | (:finish, :done)
       and now.decisions
         == was.decisions + [Decision { status: now.status, by: tx.user_id, at: tx.now }]
-      and state.proposals.differs_only_at((old state).proposals, id)
-      and leaves_other_indexes(old state, state, was.ask)
-      and state.tables.differs_only_at((old state).tables, was.ask.table)
-      and identical(state.developers, (old state).developers)
   }
 
-  claim if fails { identical(state, old state) }
+  // The proposal's index goes on covering others just when `covers_after` says so.
+  claim if succeeds and (old state).proposals.row(id) is some(was) {
+    covers_after(was.ask, action)
+      == (state.indexes.row(was.ask.index_id) is some(index) and index.stage is not :drop_approved)
+  }
 
+  // A replacement is all or nothing.
+  claim if succeeds and (old state).proposals.row(id) is some(was) {
+    moves_both_sides(old state, state, was.ask, action)
+  }
+
+  // ### The rest of the store
+
+  // No other row changes.
+  claim if succeeds and (old state).proposals.row(id) is some(was) {
+    leaves_other_rows(old state, state, id, was.ask)
+  }
+
+  // Sound rows stay sound, and are never taken for damaged ones.
   claim if is_sound(old state) { is_sound(state) }
-  claim keeps_totals(old state, state)
-
-  // The checks on the stored rows, here and in the helpers, never stop an owner.
   claim before damaged(_) { not is_sound(old state) }
+
+  // ### The decision itself
 
   proposal = state.proposals.get(id) else fail Refusal.no_such_proposal
   var table = state.tables.get(proposal.ask.table) else damaged("a table is never removed")
