@@ -81,7 +81,7 @@ pub data ProposalView is Json {
 
 pub fn proposal_view(state: State, id: Str) -> ProposalView {
   Proposal { ask, status, decisions, actual_bytes } =
-    state.proposals.get(id) else fail error.not_found("There is no such proposal.")
+    state.proposals.get(id) else fail no_such_proposal()
 
   // It may have become covered since it was proposed, and then it can't be approved.
   is_pending_new_index = ask.kind.builds_index and status is :pending
@@ -113,53 +113,63 @@ pub fn proposal_view(state: State, id: Str) -> ProposalView {
   }
 }
 
-// This has the shape of every other error, and also the index that's responsible.
-data CoveredReply is Json { error: Text, message: Text, covered_by: IndexView }
+// ## Refusals
 
-fn covered_reply(take covered_by: IndexView) -> Response {
-  message =
-    "Index {covered_by.id}, on ({covered_by.columns.join(", ")}), already covers these columns."
-  http.json(409, json.encode(CoveredReply { error: "covered", message, covered_by }))
-}
+fn no_such_proposal() -> error.Error { error.not_found("There is no such proposal.") }
 
-// An `error.Error` is logged, so its message can't have text that the caller sent, and this can.
-data ErrorReply is Json { error: Text, message: Text }
+// This has the shape of every other error. Only a refusal for cover has `covered_by`.
+data ErrorReply is Json { error: Text, message: Text, covered_by: IndexView? }
 
-fn error_reply(status: u16, code: Str, message: Str) -> Response {
-  http.json(status, json.encode(ErrorReply { error: code, message }))
+fn error_reply(
+  status: u16,
+  code: Str,
+  take message: Text,
+  take covered_by: IndexView? = none,
+) -> Response {
+  http.json(status, json.encode(ErrorReply { error: code, message, covered_by }))
 }
 
 fn refuse(state: State, refusal: Refusal) -> Response {
-  fail match refusal {
-    :covered(id) => return covered_reply(index_view(state, id))
-    :not_a_developer =>
-      error.forbidden("Only a developer can make a proposal.", code: "not_a_developer")
-    :no_such_table => error.not_found("There is no such table.")
-    :table_is_full => error.conflict(
-      "A table can have {max_indexes_per_table} indexes, counting proposed ones.",
-      code: "table_is_full",
-    )
-    :too_many_pending => error.conflict(
-      "You can have {max_pending_per_developer} indexes pending on one table.",
-      code: "too_many_pending",
-    )
-    :no_such_index => error.not_found("There is no such index.")
-    :not_droppable(stage) => error.conflict(
-      "Only an index at the stage built can be dropped, and this one is at {stage}.",
-      code: "not_droppable",
-    )
+  match refusal {
+    // An `error.Error` is logged, so it can't quote an id or a column that a caller sent. The
+    // refusals that quote one make their own replies.
+    :covered(id) => {
+      index = index_view(state, id)
+      message = "Index {id}, on ({index.columns.join(", ")}), already covers these columns."
+      error_reply(409, "covered", message, covered_by: index)
+    }
     :no_such_old_index(id) =>
-      return error_reply(404, "not_found", "This table has no index with the id {id}.")
-    :not_replaceable(id, stage) => return error_reply(
+      error_reply(404, "not_found", "This table has no index with the id {id}.")
+    :not_replaceable(id, stage) => error_reply(
       409,
       "not_droppable",
       "Only an index at the stage built can be replaced, and {id} is at {stage}.",
     )
-    :no_such_proposal => error.not_found("There is no such proposal.")
-    :not_the_owner => error.forbidden("Only the table's owner can do that.", code: "not_the_owner")
-    :wrong_status(status) => error.conflict("The proposal is {status}.", code: "wrong_status")
-    :drop_has_no_size => error.bad_request("A drop builds nothing, so it takes no actual_bytes.")
-    :over_budget(needed_bytes, free_bytes) => error.conflict(
+
+    // The rest fail, and the server makes the reply.
+    :not_a_developer =>
+      fail error.forbidden("Only a developer can make a proposal.", code: "not_a_developer")
+    :no_such_table => fail tables.no_such_table()
+    :table_is_full => fail error.conflict(
+      "A table can have {max_indexes_per_table} indexes, counting proposed ones.",
+      code: "table_is_full",
+    )
+    :too_many_pending => fail error.conflict(
+      "You can have {max_pending_per_developer} indexes pending on one table.",
+      code: "too_many_pending",
+    )
+    :no_such_index => fail error.not_found("There is no such index.")
+    :not_droppable(stage) => fail error.conflict(
+      "Only an index at the stage built can be dropped, and this one is at {stage}.",
+      code: "not_droppable",
+    )
+    :no_such_proposal => fail no_such_proposal()
+    :not_the_owner =>
+      fail error.forbidden("Only the table's owner can do that.", code: "not_the_owner")
+    :wrong_status(status) => fail error.conflict("The proposal is {status}.", code: "wrong_status")
+    :drop_has_no_size =>
+      fail error.bad_request("A drop builds nothing, so it takes no actual_bytes.")
+    :over_budget(needed_bytes, free_bytes) => fail error.conflict(
       "This would add {needed_bytes} bytes to the table, which has {free_bytes} free.",
       code: "over_budget",
     )

@@ -24,9 +24,9 @@ fn view(name: Str, table: Table) -> TableView {
   }
 }
 
-pub fn find(state: State, name: Str) -> Table {
-  state.tables.get(name) else fail error.not_found("There is no such table.")
-}
+pub fn no_such_table() -> error.Error { error.not_found("There is no such table.") }
+
+pub fn find(state: State, name: Str) -> Table { state.tables.get(name) else fail no_such_table() }
 
 fn check_is_developer(state: State, owner: Str) {
   _ = error.check_field("owner", state.developers.get(owner), "must be a registered developer")
