@@ -8,6 +8,8 @@ import server/verbs { Verbs }
 import ./paging { Listing, PageWanted }
 import ./state { database, Developer, Name, State }
 
+// A route that reads a query or a body also needs a row in `inputs_of`, in inputs.stet. Whatever
+// isn't listed there is refused before the handler runs.
 pub fn add_routes(edit router: http.Router<Text>) {
   router.write("POST /developers", register)
   router.read("GET /developers", list)

@@ -5,21 +5,27 @@ import json { Json }
 import url
 import server/http
 
-// A route that isn't listed takes none.
-table query_names(writes: Bool, pattern: Str) -> List<Text> {
-  false | "/developers" or "/tables" or "/tables/:name/indexes" => ["from", "limit"]
-  false | "/proposals" => ["from", "limit", "table", "status"]
-  _     | _            => []
+// A route that reads a body refuses for itself any field that it doesn't know.
+data Inputs { query_names: List<Text> = [], reads_body: Bool = false }
+
+fn list_inputs(filters: List<Text> = []) -> Inputs {
+  Inputs { query_names: filters + ["from", "limit"] }
 }
 
-// These writes read their own bodies, and refuse any field that they don't know.
-const reads_body: List<Text> = [
-  "POST /developers",
-  "POST /tables",
-  "PATCH /tables/:name",
-  "POST /tables/:name/indexes",
-  "POST /proposals/:id/done",
-]
+// Keep this in step with the parameters of each route's handler. A route that isn't listed takes
+// nothing but its path.
+table inputs_of(method: Str, pattern: Str) -> Inputs {
+  "GET" or "HEAD" | "/developers"           => list_inputs()
+  "GET" or "HEAD" | "/tables"               => list_inputs()
+  "GET" or "HEAD" | "/tables/:name/indexes" => list_inputs()
+  "GET" or "HEAD" | "/proposals"            => list_inputs(filters: ["table", "status"])
+  "POST"          | "/developers"           => Inputs { reads_body: true }
+  "POST"          | "/tables"               => Inputs { reads_body: true }
+  "PATCH"         | "/tables/:name"         => Inputs { reads_body: true }
+  "POST"          | "/tables/:name/indexes" => Inputs { reads_body: true }
+  "POST"          | "/proposals/:id/done"   => Inputs { reads_body: true }
+  _               | _                       => Inputs {}
+}
 
 fn check_query(request: http.Request, names: [Text]) {
   query = request.target().cut('?').1 else return
@@ -47,9 +53,9 @@ pub NothingIgnored is http.Order<Text> {
     route = arrived.require_route()
     arrived.require_caller()
 
-    pattern = copy arrived.pattern(route)
-    check_query(arrived.request(), query_names(route.writes, pattern))
-    if route.writes and not reads_body.has("{route.method} {pattern}") {
+    inputs = inputs_of(route.method, arrived.pattern(route))
+    check_query(arrived.request(), inputs.query_names)
+    if route.writes and not inputs.reads_body {
       arrived.read_body(steps, max_body)
       check_is_empty(arrived.body())
     }

@@ -14,6 +14,8 @@ import ./state {
 }
 import ./tables
 
+// A route that reads a query or a body also needs a row in `inputs_of`, in inputs.stet. Whatever
+// isn't listed there is refused before the handler runs.
 pub fn add_routes(edit router: http.Router<Text>) {
   router.write("POST /tables/:name/indexes", propose_index)
   router.read("GET /tables/:name/indexes", list_indexes)

@@ -6,6 +6,8 @@ import server/verbs { Verbs }
 import ./paging { Listing, PageWanted }
 import ./state { ByteCount, database, Name, State, Table }
 
+// A route that reads a query or a body also needs a row in `inputs_of`, in inputs.stet. Whatever
+// isn't listed there is refused before the handler runs.
 pub fn add_routes(edit router: http.Router<Text>) {
   router.write("POST /tables", register)
   router.write("PATCH /tables/:name", change_terms)
