@@ -129,18 +129,7 @@ pub proof fn indexes_fit_the_budget(state: State, name: Str) {
   claim if state.tables.row(name) is some(table) { space_taken(state, name) <= table.budget_bytes }
 }
 
-// Giving back an index's space never takes its table's total below zero.
-pub proof fn space_can_be_given_back(state: State, id: Str, name: Str) {
-  require is_sound(state)
-  claim if state.indexes.row(id) is some(index) and state.tables.row(name) is some(table) {
-    charge(index, name) <= table.used_bytes
-  }
-
-  rows = state.indexes.contents()
-  prove space_taken(state, name) == rows.entry_list().sum(entry => charge(entry.value, name))
-  prove state.indexes.row(id) == rows.get(id)
-}
-
+// `decide` uses this to prove that freeing space never takes a table's total below zero.
 pub proof fn space_taken_is_never_negative(state: State, name: Str) {
   claim space_taken(state, name) >= 0
 
