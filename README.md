@@ -1,28 +1,39 @@
 # Index Change Review Board
 
-An HTTP service where developers propose database indexes, or dropping or replacing them, and each table's owner approves them within a storage budget. An index that another one covers is refused, both when it's proposed and when it's approved. The service keeps these records, and never touches the real database.
+This is an HTTP service for developers who share a database, and need to agree on its indexes. An index is an ordered list of a table's columns, which speeds up lookups and takes up space. A developer proposes adding, dropping or replacing one, and the table's owner decides. The service keeps these records, and never touches the real database.
 
-## Running it
+It refuses an approval that would take a table over its storage budget. It also refuses an index that another one *covers*, which means that the other begins with the same columns in the same order. So an index on (surname, city) covers one on (surname).
+
+## Getting started
+
+Build the service, make a token for its administrator, and start it. The examples use bash and curl, and begin with an empty board.
 
     stet build
     export ADMIN_TOKEN=$(head -c 24 /dev/urandom | base64)
     tmp/main &
+    curl -s --retry 5 --retry-connrefused 127.0.0.1:8080/healthz  # prints ok once it's up
 
-`ADMIN_TOKEN` is the administrator's token, of at least 16 bytes. It listens on `HOST` and `PORT` (127.0.0.1:8080), and saves its data in the folder `DATA` (data/).
-
-**Make sure that `ADMIN_TOKEN` doesn't begin or end with a space or a tab, and has no line break anywhere.** Nobody can send such a token, so the service starts, and the administrator gets 401 for everything. A token that's copied from a file often ends in a newline, which `ADMIN_TOKEN=$(cat FILE)` drops. The service can't check for this, because the runtime holds the token and never lets the program read it. Spaces inside a token are fine.
+Here `api` sends a request with someone's token, and `field` picks a value out of the reply.
 
     api() { curl -s -H "Authorization: Bearer $1" "127.0.0.1:8080$2" "${@:3}"; echo; }
     field() { grep -o "\"$1\":\"[^\"]*" | head -1 | cut -d'"' -f4; }
+
+The administrator registers two developers, Ann and Bo, who each get a token. They then register the table `people`, with Ann as its owner and a budget of 1,000,000 bytes for its indexes.
 
     ANN=$(api $ADMIN_TOKEN /developers --json '{"name":"ann"}' | field token)
     BO=$(api $ADMIN_TOKEN /developers --json '{"name":"bo"}' | field token)
     api $ADMIN_TOKEN /tables --json '{"name":"people","owner":"ann","budget_bytes":1000000}'
 
+Bo proposes an index on surname and city, which he estimates at 600,000 bytes. His second proposal, on surname alone, is refused because the first one covers it.
+
     ID=$(api $BO /tables/people/indexes --json '{"columns":["surname","city"],"size_bytes":600000}' | field id)
     api $BO /tables/people/indexes --json '{"columns":["surname"],"size_bytes":200000}'  # 409, names $ID
+
+Ann approves the first, which sets its space aside. Once she has built the index in the real database, she marks the proposal done.
+
     api $ANN /proposals/$ID/approve -X POST
     api $ANN /proposals/$ID/done -X POST
+    api $BO /tables/people          # used_bytes is 600000
 
 ## Replacing indexes
 
@@ -73,6 +84,16 @@ A proposal's `size_bytes` is an estimate, and the owner can give the real size w
 - **It can only be given then.** With no body, or `{}`, the index keeps its estimate for good.
 - **It has to fit in the budget.** One that doesn't gets 409 `over_budget`, and the proposal stays approved. Send it again once space is freed or the administrator raises the budget.
 
+## Settings
+
+| Environment variable | Default | What it sets |
+|-|-|-|
+| `ADMIN_TOKEN` | none | The administrator's token, which has to have at least 16 bytes |
+| `HOST`, `PORT` | 127.0.0.1, 8080 | Where the service listens |
+| `DATA` | data | The folder where it saves its data |
+
+**Make sure that `ADMIN_TOKEN` has no line break, and no space or tab at either end.** Nobody can send such a token, and the service can't check for it, so it starts and gives the administrator 401 for everything. If the token is in a file, `ADMIN_TOKEN=$(cat FILE)` drops its final newline. Spaces inside a token are fine.
+
 ## Routes
 
 | Route | Who | What it does |
@@ -91,14 +112,18 @@ A proposal's `size_bytes` is an estimate, and the owner can give the real size w
 | `POST /proposals/:id/done`, `/cancel` | table's owner | Says that an approved one was carried out, or won't be. `/done` optionally takes `actual_bytes` |
 | `GET /healthz` | anyone | Says that the service is up |
 
-A list is `{"items": […], "next": …}`. Pass `next` as `?from=` for the following page, and `?limit=` for up to 200 items. A write that repeats an `idempotency-key` header isn't done twice.
+A list is `{"items": […], "next": …}`. A page has up to 50 items, unless `?limit=` gives another number from 1 to 200. Pass `next` as `?from=` for the following page, until it's null.
+
+A request's body can have up to 65,536 bytes, and a larger one gets 413.
+
+A write that repeats an `idempotency-key` header isn't done twice. It gets the first reply again, or 409 `already_done` if that wasn't kept, as a reply with a token never is. A different request with the same key gets 409 `key_reused`.
 
 Input that a route doesn't take gets 400, and changes nothing:
 - **Query names.** Lists take `from` and `limit`, and the list of proposals also takes `table` and `status`. Any other name is refused, and the error's `field` gives it. Only `/healthz` ignores its query.
 - **Bodies.** A write takes only the fields above. Approving, rejecting, canceling, proposing a drop, and replacing or revoking a token take either no body or `{}`.
 - **Columns.** Give each column's bare name separately, as in `["surname","city"]`. In a new proposal, a name can't have a double quote, a backquote, a square bracket or a comma, or end in a space and `ASC`, in any case. An index that was saved with such a name can still be decided, dropped and replaced.
 
-An error is `{"error": code, "message": …}`. A 409's code is `covered`, which has the responsible index in `covered_by`, or `over_budget`, `wrong_status`, `not_droppable`, `budget_below_use`, `name_taken`, `table_is_full` or `too_many_pending`. An `over_budget` reads "This would add 101 bytes to the table, which has 100 free.", where the first figure is how much `used_bytes` would grow.
+An error is `{"error": code, "message": …}`. A 409's code is `covered`, which has the responsible index in `covered_by`, or `over_budget`, `wrong_status`, `not_droppable`, `budget_below_use`, `name_taken`, `table_is_full`, `too_many_pending`, `key_reused` or `already_done`. An `over_budget` reads "This would add 101 bytes to the table, which has 100 free.", where the first figure is how much `used_bytes` would grow.
 
 ## Cover and space
 
