@@ -153,52 +153,26 @@ NOTES.md has the smaller rules.
 
 ## How it's checked
 
-**Proved of every route,** including any that's added later (`State.rules` in src/state.stet, and src/soundness.stet):
-- A table's `used_bytes` fits in its budget, and is the total size of its approved and built indexes, including any that are waiting to be dropped. An approved replacement and its old indexes count once, as the old ones' total or the new size, whichever is larger.
-- When an index is proposed, no other covers it, apart from those that it replaces.
-- A new index is within the quotas, as the service counts them. That the count misses no index is only tested.
-- No index is approved while another on its table covers it. It may become covered afterward, and one that an earlier version approved may be covered already.
-- A new index's columns pass the checks for invisible characters and for bare names. Which names those catch is only tested.
-- An index keeps the table, columns and size that were proposed. The one exception is that it takes its real size, if one is given, as it's built.
-- An index is added, removed or given a new stage only along with its proposal.
-- An index at the stage `built` has no open (pending or approved) proposal. Any other index has exactly one, and is at the stage that the tables above give.
-- A replacement takes only built indexes of its own table, and each of its steps is taken for all of its indexes at once.
-- Only a table's owner can decide its proposals. A proposal never goes back to an earlier status, and never changes what it asks for, including its estimate. Once it's done, nothing in it changes, including its real size.
-- A proposal records who made it and who made each decision, with the times. Earlier decisions are kept.
-- Only the administrator can change developers, owners and budgets. No developer or table is removed, and each owner is a registered developer.
+`stet prove --thorough` checks the proofs, and `stet test --thorough --scripts` runs the tests.
 
-**Proved of the functions that today's routes call** (src/board.stet and src/privacy.stet):
-- A developer's proposal for a registered table is refused only for cover, a full quota, or replacing something that isn't a built index of that table. A refusal for cover picks the oldest covering index. Here and below, the indexes that a proposal replaces don't count as cover against it.
-- The check on a replacement's old indexes picks the first id that isn't a built index of the table.
-- A proposal to drop is accepted exactly when a developer makes it and the index is built.
-- An owner can always reject a pending proposal, and can approve it unless its new index is covered or wouldn't fit. A replacement needs room only for its growth.
-- An approval of a pending index is refused as `covered` exactly when another covers it, whether or not it would fit. That refusal also picks the oldest.
-- An owner can always cancel an approved proposal or mark it done, whatever has been approved since. Only a real size can be refused, if it wouldn't fit or is for a drop. One that's no larger than the estimate always fits.
-- A replacement is all or nothing. Marking it done builds its new index and removes every old one. Rejecting or canceling it removes the new one, and leaves every old one built as before.
-- A new index is built at the real size that its owner gave, or else at its estimate. `used_bytes` then counts that size in place of the space that was held for the proposal.
-- A drop or a replacement records the size of each index that it would remove. That space is freed when it's marked done, and no earlier.
-- The search behind `makes_redundant` finds exactly the table's built indexes that the new one covers.
-- A proposal or a decision saves what was asked for, and touches only that proposal, its indexes and, for a decision, its table. One that's refused changes nothing.
-- What a signed-in developer reads about tables, indexes and proposals doesn't depend on anyone's saved token. This says nothing of timing. That replacing or revoking a token changes nothing else isn't proved, and one test tries it for revoking.
+**These are proved of every change that the service saves,** even by a route that's added later (src/rules.stet and src/soundness.stet):
+- A table's `used_bytes` is the space that its indexes hold, as the tables above count it. That this fits in the budget is checked on every write.
+- No index is proposed or approved while another covers it, apart from those that it replaces.
+- Only a table's owner decides its proposals, and only the administrator changes developers, owners and budgets.
+- A proposal only moves forward, never changes what it asks for, and records who decided it and when.
+- An index changes only along with its proposal, and each step of a replacement is taken for all of its indexes at once.
 
-**Where the proofs stop:**
-- They're about the sizes that people report. The real database can be over a budget, as when an index that outgrew its estimate is marked done without its real size.
-- They begin once the caller is signed in and the request is read. Who the caller is, that each route passes the request's own values to those functions, and that it sends their answer, are only tested.
-- "Always" and "only" are about the board's own rules. A request can still be refused for bad input, or because the server's memory or disk is full.
-- They don't rule out a panic, which would give a 500 and save nothing. Two causes are ruled out: a decision's finding stored rows that disagree, and its taking `used_bytes` below zero.
-- They take the libraries' word for how rows are kept, found and counted, and that later ids sort after earlier ones, which is how the oldest index is found.
-- They start from an empty store, and follow each change that the service makes. Nothing checks the whole store, so they don't cover data that was edited by other means.
+**These are proved of the functions that today's routes call** (src/board.stet and src/privacy.stet):
+- A developer's proposal for a registered table is refused only for cover, a full quota, or removing something that isn't a built index of that table.
+- An owner's decision on a proposal with the right status is refused only for cover, the budget, or giving a drop a real size.
+- A refused proposal or decision changes nothing, and a refusal for cover picks the oldest covering index.
+- What a developer reads about tables, indexes and proposals doesn't depend on anyone's saved token.
 
-**Checked as it runs:** each named rule in `State.rules` is also tested on the rows that a change touches, before it's saved. A table's type refuses any edit that would leave it over its budget, and the budget's proof relies on that for a budget that's lowered.
+**The rest is only tested** (mostly in src/scenes/). That includes:
+- Signing in, who may read, and keeping tokens off the disk.
+- Reading requests, refusing bad input, counting toward the quotas, and what replies say.
+- That requests which arrive together take effect one at a time, which the proofs rely on.
+- That whatever was acknowledged survives a crash, a power loss or a full disk, and that no change is half saved.
+- That earlier versions' data still opens, and that the largest table works.
 
-**Only tested:**
-- Sign-in, replacing and revoking tokens, that no token is written to disk, and that a developer's writes reveal nothing of another's token.
-- Who may read, the checks on input, that the administrator's valid requests are accepted and saved as sent, and which error a refusal other than `covered` gets. That includes the id in a refused replacement's message, and the bytes that `over_budget` gives.
-- That no route but `/healthz` ignores a query name, and no write ignores part of its body. Those tests try every route that the server has.
-- The JSON of replies and lists, which is compared with a plain model. That includes a pending proposal's showing the same `covered_by` as its refused approval, `covered_by_new`, and the order of `makes_redundant`.
-- That data which was saved before replacements, and before cover was checked at approval, still opens. Its redundant index can be marked done, with or without a real size, and its built one replaced. test/redundant-index-data/ has those files.
-- That saved indexes whose columns have brackets or commas still open, and can be decided, dropped and replaced. test/sql-column-data/ has those files.
-- That requests which arrive together take effect one at a time, which the rules on cover and budgets rely on, and that what was acknowledged survives a crash, a power loss or a full disk.
-- That a crash during a replacement's step, or while a real size is recorded, leaves all of that step saved, or none of it.
-
-test/run.stet tries the built server on the largest table and the largest replacement that the limits allow, which it marks done with a real size.
+The proofs are about the sizes that people report, which may not be the real database's. They trust the storage library, and don't cover data that was edited by other means. A request can still fail if memory or the disk is full, or if a bug causes a panic, which gets 500 and saves nothing.

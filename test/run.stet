@@ -1,6 +1,6 @@
 // Runs the built server with the largest table that its limits allow, races approvals on real
 // cores, makes the largest replacement at the largest real size that fits, and kills it. Tests of
-// behavior and faults go in src/main.tests.
+// behavior and faults go in src/scenes/.
 import exec
 import json { Json }
 import settings
