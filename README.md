@@ -144,6 +144,13 @@ A replacement's new index takes the stages of a create, and its old ones those o
 
 ## Limits
 
+- **A missing data folder starts an empty board,** as when `DATA` is mistyped. Once the folder exists, set `DATA_THERE=1`, and the service refuses to start without it. The folder is the board's only copy, so back it up.
+- **`/healthz` says that the service is up, and not that it can save.** It can answer 200 while every write fails.
+- **A real size that doesn't fit isn't remembered,** so later approvals may count on space that's gone.
+- **A mistyped real size can be mended by a replacement on the same columns,** but not while another index covers them.
+- **Canceling a drop or a replacement can leave two equal indexes,** if the second was proposed while the first gave no cover.
+- **A replacement holds no room for its old and new indexes together,** so the owner drops the old ones before building the new one.
+- **A wider pending proposal holds off a narrower one's approval until it's rejected,** and it can then be proposed again.
 - **Closed proposals are kept for ever,** in memory as well as on disk, and no quota counts them. An ordinary one takes about 0.5 KB of memory, so 100,000 take about 50 MB. Those with the most and longest columns are far bigger, and about 10,000 of them fill a server with 256 MB. New proposals then get 507. A replacement also keeps its old indexes' columns, so the largest takes about 300 KB, and fewer than 1,000 of those would fill it.
 - **Only the case of A to Z is ignored when columns are compared.** So `É` and `é`, an accent typed as one character or two, and a plain or a no-break space all make different columns, and neither covers the other.
 - **A column's name isn't read as SQL.** So `city DESC` and `people.city` are different columns from `city`, and neither covers it or is covered by it. The same goes for a name such as `[city]` that an earlier version saved.
