@@ -17,14 +17,14 @@ pub table Action | needs: Status | leaves: Status {
   finish         | :approved     | :done
 }
 
-// An index takes its space from its approval until its drop is done, since until then the real
-// database may hold it. It stops covering others earlier, as soon as its drop is approved.
-pub table Stage | takes_space: Bool | gives_cover: Bool {
-  proposed      | false             | true
-  approved      | true              | true
-  built         | true              | true
-  drop_proposed | true              | true
-  drop_approved | true              | false
+// An index stops covering others as soon as its drop is approved. It keeps its space until that's
+// done, since the real database may still hold it.
+pub table Stage | gives_cover: Bool {
+  proposed      | true
+  approved      | true
+  built         | true
+  drop_proposed | true
+  drop_approved | false
 }
 
 // The stage that a proposal puts its index in. With none, there is no longer an index. A
