@@ -6,11 +6,11 @@ It refuses an approval that would take a table over its storage budget. It also 
 
 ## Getting started
 
-Build the service, make a token for its administrator, and start it. The examples use bash and curl, and begin with an empty board.
+Build the service, make a token for its administrator, and start it with its log in board.log. The examples use bash and curl, and begin with an empty board.
 
     stet build
     export ADMIN_TOKEN=$(head -c 24 /dev/urandom | base64)
-    tmp/main &
+    tmp/main 2> board.log &
     curl -s --retry 5 --retry-connrefused 127.0.0.1:8080/healthz  # prints ok once it's up
 
 Here `api` sends a request with someone's token, and `field` picks a value out of the reply.
